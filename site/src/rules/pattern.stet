@@ -1,0 +1,34 @@
+// The ways in which the lane can be oiled before a game.
+import json { Json }
+import ./lane { Board, Foot }
+import ./oil { Coat, Oil }
+
+// Each runs for `feet`, with a coat of `middle` drops that thins to `edge` beside the gutters.
+pub table Pattern | label: Str | feet: Int | middle: Int | edge: Int {
+  house           | "House"    | 40        | 900         | 300
+  short           | "Short"    | 34        | 1000        | 600
+  long            | "Long"     | 45        | 800         | 560
+}
+
+pub Pattern is Json
+
+pub fn Pattern.fresh(self) -> Oil { Oil.laid((foot, board) => @coat(foot, board)) }
+
+fn Pattern.coat(self, foot: Foot, board: Board) -> Coat {
+  if foot >= @feet { return 0 }
+  from_gutter = min(board, 40 - board)
+  across = @edge + (@middle - @edge) * (from_gutter - 4).clamp(0, 9) / 9
+
+  // The coat tapers to half at the pattern's end.
+  across - across * foot / (2 * @feet)
+}
+
+test "a fresh lane is even from side to side, and dry past the pattern" {
+  pattern = each(Pattern.house, Pattern.short, Pattern.long)
+  fresh = pattern.fresh()
+  expect fresh.at(0, 20) == pattern.middle and fresh.at(0, 1) == pattern.edge
+  for board in 1..=39 {
+    expect fresh.at(pattern.feet - 1, board) > 0 and fresh.at(pattern.feet, board) == 0
+    expect fresh.at(10, board) == fresh.at(10, 40 - board)
+  }
+}
