@@ -5,9 +5,9 @@ import ./oil { Coat, Oil }
 
 // Each runs for `feet`, with a coat of `middle` drops that thins to `edge` beside the gutters.
 pub table Pattern | label: Str | feet: Int | middle: Int | edge: Int {
-  house           | "House"    | 40        | 900         | 300
-  short           | "Short"    | 34        | 1000        | 600
-  long            | "Long"     | 45        | 800         | 560
+  house           | "House"    | 40        | 950         | 450
+  short           | "Short"    | 34        | 1000        | 750
+  long            | "Long"     | 45        | 800         | 620
 }
 
 pub Pattern is Json
@@ -19,8 +19,8 @@ fn Pattern.coat(self, foot: Foot, board: Board) -> Coat {
   from_gutter = min(board, 40 - board)
   across = @edge + (@middle - @edge) * (from_gutter - 4).clamp(0, 9) / 9
 
-  // The coat tapers to half at the pattern's end.
-  across - across * foot / (2 * @feet)
+  // The coat tapers by a third toward the pattern's end.
+  across - across * foot / (3 * @feet)
 }
 
 test "a fresh lane is even from side to side, and dry past the pattern" {

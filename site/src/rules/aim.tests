@@ -1,0 +1,19 @@
+import ./pattern { Pattern }
+
+test "a straight ball is aimed by plain geometry" {
+  // Twelve inches across in 720 is 0.955 degrees.
+  aimed = through(Vector { x: 12.0, y: 720.0 }, shot.straight_ball, Pattern.house.fresh())
+  expect aimed == Shot { ..shot.straight_ball, angle: 95 }
+}
+
+test "a hook is aimed to allow for its turn" {
+  oil = Pattern.long.fresh()
+  target = Vector { x: each(-12.0, 0.0, 2.5), y: 720.0 }
+  aimed = through(target, Shot { board: 18, angle: 0, speed: 17, spin: -300 }, oil)
+  expect miss(aimed, target, oil).abs() < 0.6 and aimed.angle > 0
+}
+
+test "a place that's out of reach gets the widest angle" {
+  aimed = through(Vector { x: -20.0, y: 24.0 }, shot.straight_ball, Pattern.house.fresh())
+  expect aimed.angle == -400
+}
