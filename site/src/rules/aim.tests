@@ -3,7 +3,7 @@ import ./pattern { Pattern }
 test "a straight ball is aimed by plain geometry" {
   // Twelve inches across in 720 is 0.955 degrees.
   aimed = through(Vector { x: 12.0, y: 720.0 }, shot.straight_ball, Pattern.house.fresh())
-  expect aimed == Shot { ..shot.straight_ball, angle: 95 }
+  expect aimed == Shot { ..shot.straight_ball, angle: 96 }
 }
 
 test "a hook is aimed to allow for its turn" {

@@ -10,6 +10,9 @@ pub const gutter_width = 9.25
 pub const head_pin_y = 720.0
 pub const pit_y = 756.0
 
+// The board between the head pin and the 3 pin, where a ball that hooks left strikes most often.
+pub const pocket = 17.7
+
 // Bowlers count boards from the right, so the middle one is 20.
 pub type Board = Int where 1 <= it <= boards
 

@@ -3,7 +3,7 @@ import json { Json }
 import ./lane { Board }
 
 pub const widest_angle = 400
-pub const angle_step = 5
+pub const angle_step = 2
 pub const slowest = 12
 pub const fastest = 22
 pub const most_spin = 500

@@ -1,0 +1,52 @@
+import ./aim
+import ./pattern { Pattern }
+import ./shot { Shot }
+
+const house = Pattern.house.fresh()
+
+fn aimed_at(board: F64, spin: shot.Spin) -> Run {
+  target = Vector { x: lane.x_of(board), y: lane.head_pin_y }
+  Run.of(aim.through(target, Shot { board: 20, angle: 0, speed: 17, spin }, house), house)
+}
+
+fn leave(run: Run, standing: [pin.Number], seed: Int = 0) -> List<pin.Number> {
+  var rng = random.new(seed)
+  Crash.of(run, rack(standing, edit rng), house).survivors(standing)
+}
+
+fn strikes_in_20(run: Run) -> Int {
+  List.filled_by(20, seed => leave(run, pin.all, seed: seed)).count(left => left.is_empty())
+}
+
+test "a hook into either pocket usually strikes" {
+  expect strikes_in_20(aimed_at(17.7, -325)) >= 16
+  expect strikes_in_20(aimed_at(22.3, 325)) >= 16
+}
+
+test "a straight ball in the pocket strikes about half the time, and a hook on the nose seldom does" {
+  expect 8 <= strikes_in_20(aimed_at(17.7, 0)) <= 12
+  expect strikes_in_20(aimed_at(20.2, -325)) < 5
+}
+
+test "a ball fells the pin that it hits, and not one across the lane" {
+  expect leave(aimed_at(4.0, 0), [7, 10]) == [7]
+  expect leave(aimed_at(36.0, 0), [7, 10]) == [10]
+  expect leave(aimed_at(20.0, 0), [7, 10]) == [7, 10]
+}
+
+test "a pin can be knocked into one that the ball never reaches" {
+  expect leave(aimed_at(23.0, 0), [6]) == [6]
+  expect leave(aimed_at(23.0, 0), [1, 6]) == []
+}
+
+test "a gutter ball fells nothing" {
+  expect leave(Run.of(Shot { board: 3, angle: 100, speed: 17, spin: 0 }, house), pin.all) == pin.all
+}
+
+test "after any shot the deck comes to rest, and a pin counts only if it's down" (shot: Shot) {
+  var rng = random.new(1)
+  crash = Crash.of(Run.of(shot, house), rack(pin.all, edit rng), house)
+  last = crash.decks[crash.decks.size - 1]
+  expect last.is_still()
+  for it in last.pins { expect crash.has_felled(it.number) == (it.tilt > 0.0) }
+}
