@@ -31,6 +31,9 @@ pub fn Oil.at(self, foot: Foot, board: Board) -> Int { @squares[index(foot, boar
 
 pub fn Oil.total(self) -> Int { @squares.sum() }
 
+// The same total for claims, where a sum can't overflow.
+pub spec fn Oil.amount(self) -> Int { @squares.sum() }
+
 // The gutters and the pin deck are dry.
 pub fn Oil.beneath(self, place: Vector) -> Int {
   (foot, board) = lane.square_at(place) else return 0
@@ -43,7 +46,7 @@ pub fn Oil.wear(edit self, track: [Board]) -> Int {
   require track.size <= feet
 
   // Every drop is accounted for, and none is added.
-  claim result >= 0 and @total() + result == old @total()
+  claim result >= 0 and @amount() + result == old @amount()
 
   // Oil never moves toward the bowler, so no first stretch of the lane gains any.
   claim every end in 0..=@squares.size { @squares[..end].sum() <= (old @squares)[..end].sum() }

@@ -1,0 +1,124 @@
+// A game between the player and the rival, who take turns on one lane. Both bowl through `bowl`.
+import random
+import ./ball { Run }
+import ./deck { Crash }
+import ./oil { Oil }
+import ./pattern { Pattern }
+import ./pin { Pin }
+import ./score { Card }
+import ./shot { Shot }
+
+pub type Bowler = you | rival
+
+// The card and the deck always agree about how many pins are standing.
+pub type Side { pub readonly card: Card, pub readonly standing: List<pin.Number> }
+  claim @standing.size == @card.standing()
+
+fn Side.new() -> Side { Side { card: Card(), standing: pin.all } }
+
+fn Side.record(edit self, crash: Crash) {
+  require not @card.is_full()
+  claim @card.balls == old @card.balls + [(old @standing).count(it => crash.has_felled(it))]
+
+  left = crash.survivors(@standing)
+  @card.record(@standing.size - left.size)
+  @standing = match @card.standing() {
+    0 => []
+    10 => pin.all
+    else => left
+  }
+}
+
+// A ball that has been bowled, with the oil and the pins as it found them.
+pub data Delivery {
+  bowler: Bowler,
+  frame: Size,
+  shot: Shot,
+  oil: Frozen<Oil>,
+  rack: List<Pin>,
+  left: List<pin.Number>,
+}
+
+pub fn Delivery.felled(self) -> Int { @rack.size - @left.size }
+pub fn Delivery.is_at_full_rack(self) -> Bool { @rack.size == 10 }
+
+// All that happened to one ball, tick by tick, for the page to play back.
+pub data Film { run: Run, crash: Crash }
+
+pub type Game {
+  pub readonly pattern: Pattern,
+  pub readonly seed: u32,
+  pub readonly oil: Oil,
+  pub readonly deliveries: List<Delivery>,
+  you: Side,
+  rival: Side,
+}
+  // Oil is never added, so no ball finds more of it than any ball before.
+  claim every earlier in @deliveries { @oil.amount() <= earlier.oil.amount() }
+  claim every later in 0..@deliveries.size {
+    every earlier in 0..later {
+      @deliveries[later].oil.amount() <= @deliveries[earlier].oil.amount()
+    }
+  }
+
+pub fn Game.new(pattern: Pattern, seed: u32) -> Game {
+  Game { pattern, seed, oil: pattern.fresh(), deliveries: [], you: Side(), rival: Side() }
+}
+
+pub fn Game.side(self, bowler: Bowler) -> read Side {
+  if bowler == :you { @you } else { @rival }
+}
+
+// The player bowls each frame first. It's nobody's turn once the game is over.
+pub fn Game.turn(self) -> Bowler? {
+  claim (result is none) == (@you.card.is_full() and @rival.card.is_full())
+  claim if result is some(bowler) { not @side(bowler).card.is_full() }
+
+  if not @you.card.is_full() and @you.card.frame() <= @rival.card.frame() { return :you }
+  if @rival.card.is_full() { none } else { :rival }
+}
+
+// The pins that are set for the next ball. The seed places them, so a game can be bowled again
+// from its shots alone.
+pub fn Game.rack(self) -> List<Pin> {
+  bowler = @turn() else return []
+  var rng = random.stream(@seed, @deliveries.size)
+  deck.rack(@side(bowler).standing, edit rng)
+}
+
+pub fn Game.bowl(edit self, shot: Shot) -> Film {
+  require @turn() is not none
+
+  // The ball's grip at each tick comes from the oil beneath it, as the earlier balls have left it.
+  spec balls = result.run.balls
+  claim every next in 1..balls.size {
+    balls[next].grip == ball.grip_on((old @oil).beneath(balls[next - 1].position))
+  }
+
+  // Whoever bowls it, it adds no oil, and it takes some away if there's any on its track.
+  spec track = result.run.track()
+  claim @oil.amount() <= old @oil.amount()
+  claim if any foot in 0..track.size { (old @oil).at(foot, track[foot]) > 0 } {
+    @oil.amount() < old @oil.amount()
+  }
+
+  // Its bowler is credited with just the pins that fell, and the other with nothing.
+  claim every who: Bowler {
+    before = (old self).side(who)
+    fell = before.standing.count(number => result.crash.has_felled(number))
+    @side(who).card.balls == before.card.balls + if old @turn() == who { [fell] } else { [] }
+  }
+
+  bowler = @turn() else panic("the game is over")
+  rack = @rack()
+  run = Run.of(shot, @oil)
+  crash = Crash.of(run, rack, @oil)
+  frame = @side(bowler).card.frame()
+  left = crash.survivors(@side(bowler).standing)
+  @deliveries.push(Delivery { bowler, frame, shot, oil: Frozen.of(@oil), rack, left })
+
+  // The ball never comes back to a square, so it's the same to move the oil once it has passed.
+  _ = @oil.wear(run.track())
+  if bowler == :you { @you.record(crash) } else { @rival.record(crash) }
+  Film { run, crash }
+}

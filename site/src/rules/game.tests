@@ -1,0 +1,59 @@
+const gutter_ball = Shot { board: 1, angle: 400, speed: 22, spin: 0 }
+
+fn bowlers(game: Game) -> List<Bowler> { game.deliveries.map(it => it.bowler) }
+
+test "two misses end a frame, and forty end the game" {
+  var game = Game(:house, 1)
+  for _ in 0..40 { _ = game.bowl(gutter_ball) }
+  expect bowlers(game)[..6] == [:you, :you, :rival, :rival, :you, :you]
+  expect game.turn() is none and game.rack().is_empty()
+  expect game.side(:you).card.total() == 0
+}
+
+test "the second ball faces the pins that the first left, and the rival gets a new rack" {
+  var game = Game(:house, 1)
+  _ = game.bowl(Shot { board: 2, angle: 0, speed: 15, spin: 0 })
+  expect game.side(:you).card.balls == [1]
+  expect game.rack().map(it => it.number) == [1, 2, 3, 4, 5, 6, 7, 8, 9]
+  _ = game.bowl(gutter_ball)
+  expect game.turn() == Bowler.rival and game.rack().size == 10
+}
+
+test "the rival's ball moves the oil just as the player's does" {
+  down_ten = Shot { board: 10, angle: 0, speed: 18, spin: 0 }
+  var by_you = Game(:house, 1), by_rival = Game(:house, 1)
+  for shot in [down_ten, gutter_ball, gutter_ball, gutter_ball] { _ = by_you.bowl(shot) }
+  for shot in [gutter_ball, gutter_ball, down_ten, gutter_ball] { _ = by_rival.bowl(shot) }
+  expect by_rival.oil == by_you.oil
+  expect by_rival.oil.at(20, 10) < Pattern.house.fresh().at(20, 10) and by_rival.oil.at(50, 10) > 0
+}
+
+test "each pattern's tip strikes on fresh oil, and slowly stops working" {
+  pattern = each(Pattern.house, Pattern.short, Pattern.long)
+  var game = Game(pattern, 1), entries = List<F64>()
+  while game.turn() is some(bowler) {
+    if bowler == :you and game.rack().size == 10 {
+      entries.push(game.bowl(pattern.tip).run.entry_board() else panic("it's in the gutter"))
+    } else {
+      _ = game.bowl(gutter_ball)
+    }
+  }
+
+  expect game.deliveries[0].felled() == 10
+  expect entries[0].is_near(17.7, 0.3) and entries[1].is_near(17.7, 0.8)
+  expect entries[9] > 21.0
+}
+
+test "in any game the turns go frame by frame, and the cards add up to the pins" (
+  shots: [Shot; 4],
+  seed: u32,
+) {
+  set_time_limit(120s)
+  var game = Game(:short, seed)
+  while game.turn() is not none { _ = game.bowl(shots[game.deliveries.size % 4]) }
+  expect game.deliveries.map(it => (it.frame, Int(it.bowler))).is_sorted()
+  for bowler in Bowler.all {
+    felled = game.deliveries.filter(it => it.bowler == bowler).map(it => it.felled())
+    expect game.side(bowler).card.balls.map(pins => Int(pins)) == felled
+  }
+}
