@@ -1,0 +1,41 @@
+import ./game { Bowler }
+import ./pattern { Pattern }
+
+// The player stays on the pattern's tip for every ball.
+fn played(rival: Rival, seed: u32, pattern: Pattern = :house) -> Game {
+  var game = Game(pattern, seed)
+  while game.turn() is some(bowler) {
+    _ = game.bowl(if bowler == :you { pattern.tip } else { rival.next_shot(game) })
+  }
+
+  game
+}
+
+fn average(rival: Rival, pattern: Pattern) -> Int {
+  List
+      .filled_by(8, seed => played(rival, u32(seed), pattern: pattern))
+      .sum(game => game.side(:rival).card.total())
+    / 8
+}
+
+test "Dot is the easiest to beat and Vera the hardest, on every pattern" {
+  set_time_limit(120s)
+  pattern = each(Pattern.house, Pattern.short, Pattern.long)
+  expect 110 < average(:dot, pattern) < average(:rex, pattern) < average(:vera, pattern) < 260
+}
+
+test "Vera takes the player's line if it works, and not if it doesn't" {
+  var game = Game(:house, 1)
+  own_line = Shot { board: 24, angle: 244, speed: 17, spin: -325 }
+  while game.turn() == Bowler.you { _ = game.bowl(own_line) }
+  expect Rival.vera.next_shot(game).board == 24
+
+  game = Game(:house, 1)
+  while game.turn() == Bowler.you { _ = game.bowl(Shot { ..own_line, angle: -400 }) }
+  expect Rival.vera.next_shot(game).board == 20
+}
+
+test "the same seed gives the same game, and another gives a different one" {
+  expect played(:rex, 5).deliveries == played(:rex, 5).deliveries
+  expect played(:rex, 5).oil != played(:rex, 6).oil
+}
