@@ -1,5 +1,70 @@
 @import "stet/look";
 
-@palette { color: #ffc857 }
+@palette { color: #ffc857; gray: cool }
 
-canvas { width: 900px; height: 590px }
+:root {
+  --radius: 0.7rem;
+  --background: #0b0c1c;
+  --card: #171a33;
+  --popover: #171a33;
+  --border: #2c3156;
+  --muted-foreground: #a9aecb;
+  --you: hsl(186 80% 58%);
+  --rival: hsl(345 90% 72%);
+  --gold: #ffc857;
+}
+
+.by-you { --bowler: var(--you) }
+.by-rival { --bowler: var(--rival) }
+
+.alley {
+  display: flex;
+  flex-direction: column;
+  gap: 0.7rem;
+  max-width: 100rem;
+  min-height: 100dvh;
+  margin: 0 auto;
+  padding: 0.7rem 1rem 1rem;
+}
+
+.alley > header {
+  display: flex;
+  align-items: center;
+  gap: 0.25rem;
+}
+
+h1 {
+  margin: 0 auto 0 0;
+  font: italic 800 clamp(1.05rem, 4.6vw, 1.6rem) / 1.2 var(--font-heading);
+  white-space: nowrap;
+}
+
+h1 em {
+  color: var(--gold);
+  text-shadow: 0 0 1rem rgb(255 170 60 / 0.6);
+}
+
+.play {
+  display: grid;
+  flex: 1;
+  grid-template-columns: minmax(0, 1fr) 20rem;
+  gap: 0.7rem;
+}
+
+.play > aside {
+  display: flex;
+  flex-direction: column;
+  gap: 0.7rem;
+}
+
+@media (max-width: 760px) {
+  .alley {
+    gap: 0.5rem;
+    padding: 0.4rem 0.5rem 0.5rem;
+  }
+
+  .play {
+    grid-template: max(17rem, 100dvh - 25rem) auto / minmax(0, 1fr);
+    gap: 0.5rem;
+  }
+}

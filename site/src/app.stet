@@ -1,16 +1,16 @@
-import browser
-import ./draw/scene { Scene }
-import ./draw/surface { Surface }
-import ./rules/game { Game }
-
-fn paint(canvas: HTMLCanvasElement) {
-  surface = Surface.of(canvas) else return
-  Scene { pins: Game(:house, 1).rack() }.paint(surface, 0.0)
-}
+import ./views/controls { Controls }
+import ./views/stage { Stage }
 
 view Page() {
-  <main class="dark">
-    <h1>"The Lane Is Changing"</h1>
-    <canvas role="img" aria-label="The lane" on.mount={paint(element)}></canvas>
+  <main class="alley dark">
+    <header>
+      <h1>"The Lane Is " <em>"Changing"</em></h1>
+    </header>
+    <div class="play">
+      <Stage/>
+      <aside>
+        <Controls/>
+      </aside>
+    </div>
   </main>
 }

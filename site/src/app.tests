@@ -1,7 +1,37 @@
-import test_tabs { css, open_tab }
+import test_tabs { becomes_true, css, wait }
+import ./helpers { bowl, open_alley, readings, set_shot }
 
-test "the page shows a wooden lane" with test_tabs {
-  tab = open_tab("/")
-  wood = tab.color_at(css("canvas"), 450.0, 400.0)
-  expect wood.r > wood.g > wood.b > 60
+with test_tabs
+
+test "the opening line strikes, and then the rival takes a turn" {
+  tab = open_alley()
+  expect readings(tab) == ["20", "2.20° right", "17 mph", "325 rpm left"]
+  tab.click("Bowl")
+  expect tab.is_disabled("Bowl") and tab.is_disabled("Board")
+  expect becomes_true(6s, () => tab.texts(css(".callout p")) == ["You Strike"])
+  expect becomes_true(3s, () => tab.is_visible("Rex is bowling"))
+  expect becomes_true(15s, () => tab.is_enabled("Bowl"))
+  expect tab.is_visible("Your strike line")
+}
+
+test "a spare has a line of its own, and the strike line comes back for the next rack" {
+  tab = open_alley()
+  set_shot(tab, 2, 0, 15, 0)
+  bowl(tab)
+  expect tab.is_visible("Pick up the 1-2-3-4-5-6-7-8-9")
+  expect readings(tab) == ["20", "Straight", "18 mph", "None"]
+  tab.type("Angle", "400")
+  bowl(tab)
+  expect readings(tab) == ["2", "Straight", "15 mph", "None"]
+}
+
+test "a ball waits while the tab is hidden" {
+  tab = open_alley()
+  tab.click("Bowl")
+  wait(1s)
+  tab.hide()
+  wait(1m)
+  tab.show()
+  wait(500ms)
+  expect tab.is_visible("Your ball") and tab.count(css(".callout p")) == 0
 }

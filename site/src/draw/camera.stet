@@ -12,7 +12,7 @@ pub fn Camera.new(width: F64, height: F64, zoom: F64) -> Camera {
   // A narrow canvas gets a wider lens from higher up, so that the lane still fills its height.
   focus = 9.25 * min(height, width * 1.05)
   y = mix(-480.0, 260.0, zoom)
-  elevation = mix(430.0, 800.0, zoom) * height / focus
+  elevation = mix(465.0, 800.0, zoom) * height / focus
   head_pin_row = mix(0.34, 0.68, zoom) * height
   horizon = head_pin_row - focus * elevation / (lane.head_pin_y - y)
   Camera { width, height, y, elevation, focus, horizon }

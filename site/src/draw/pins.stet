@@ -3,7 +3,7 @@ import browser
 import math { tau }
 import /site/src/rules/lane
 import /site/src/rules/pin { Pin }
-import ./camera { Camera, Point }
+import ./camera { Camera, Point, mix }
 
 const height = 15.0
 
@@ -11,22 +11,29 @@ const height = 15.0
 data Band { is_red: Bool = false, outline: List<(F64, F64)> }
 
 const bands: List<Band> = [
-  Band {
-    outline: [
-      (0.0, 1.05), (0.75, 1.42), (2.25, 1.96), (3.4, 2.26), (4.5, 2.38), (5.9, 2.28), (7.25, 1.85),
-      (8.4, 1.3), (9.2, 1.02),
-    ],
-  },
+  white_band([
+    (0.0, 1.05), (0.75, 1.42), (2.25, 1.98), (4.2, 2.48), (6.2, 2.3), (8.2, 1.3), (9.2, 1.02),
+  ]),
   Band { is_red: true, outline: [(9.2, 1.02), (9.7, 0.93)] },
   Band { outline: [(9.7, 0.93), (10.2, 0.9)] },
   Band { is_red: true, outline: [(10.2, 0.9), (10.7, 0.93)] },
-  Band {
-    outline: [
-      (10.7, 0.93), (11.75, 1.06), (12.6, 1.2), (13.5, 1.27), (14.2, 1.12), (14.7, 0.75),
-      (15.0, 0.2),
-    ],
-  },
+  white_band([(10.7, 0.93), (12.0, 1.1), (13.6, 1.36), (14.7, 0.95), (15.0, 0.2)]),
 ]
+
+fn white_band(corners: [(F64, F64)]) -> Band { Band { outline: rounded(rounded(corners)) } }
+
+// Cuts off each corner of an outline, and leaves its ends where they are.
+fn rounded(corners: [(F64, F64)]) -> List<(F64, F64)> {
+  var outline: List<(F64, F64)> = [corners[0]]
+  for next in 1..corners.size {
+    (from, to) = (corners[next - 1], corners[next])
+    for share in [0.25, 0.75] {
+      outline.push((mix(from.0, to.0, share), mix(from.1, to.1, share)))
+    }
+  }
+
+  outline + [corners[corners.size - 1]]
+}
 
 // With `mirror` at -1, it paints the pin's reflection in the lane.
 pub fn paint(pen: CanvasRenderingContext2D, camera: Camera, it: Pin, mirror: F64 = 1.0) {
@@ -74,7 +81,10 @@ fn paint_band(pen: CanvasRenderingContext2D, band: Band, shortening: F64) {
   for (z, radius) in band.outline { pen.line_to(radius, z * shortening) }
   for (z, radius) in reverse band.outline { pen.line_to(-radius, z * shortening) }
   roundness = max((1.0 - shortening * shortening).sqrt(), 0.12)
-  for (z, radius) in band.outline {
+
+  // From the side, a pin's cross-sections show only at a band's ends.
+  for at, (z, radius) in band.outline {
+    if shortening > 0.97 and 0 < at < band.outline.size - 1 { continue }
     pen.move_to(radius, z * shortening)
     pen.ellipse(0, z * shortening, radius, radius * roundness, 0, 0, tau)
   }

@@ -6,9 +6,17 @@ import /site/src/rules/vector { Vector }
 import ./alley
 import ./camera { Camera }
 import ./pins
+import ./sphere { Sphere }
 import ./surface { Surface }
 
-pub data Scene { pins: List<Pin> }
+// `guide` is where the shot would go on fresh oil, and `trail` is where the ball has really been.
+pub data Scene {
+  pins: List<Pin>,
+  ball: Sphere?,
+  guide: List<Vector> = [],
+  trail: List<Vector> = [],
+  trail_color: Text = "",
+}
 
 pub fn Scene.paint(self, surface: Surface, zoom: F64) {
   (pen, camera) = (surface.pen, Camera(surface.width, surface.height, zoom))
@@ -21,11 +29,46 @@ pub fn Scene.paint(self, surface: Surface, zoom: F64) {
   alley.paint_lane(pen, camera, 0.0)
   alley.paint_approach(pen, camera)
 
-  from_back = @pins.sorted_by(it => -it.position.y)
+  paint_line(pen, camera, @trail, @trail_color, is_dotted: false)
+  paint_line(pen, camera, @guide, "#22305c", is_dotted: true)
   pen.global_alpha = 0.16
-  for it in from_back { pins.paint(pen, camera, it, mirror: -1.0) }
+  @paint_pieces(pen, camera, mirror: -1.0)
   pen.global_alpha = 1
-  for it in from_back { pins.paint(pen, camera, it) }
+  @paint_pieces(pen, camera, mirror: 1.0)
+}
+
+// Paints from the back, so that what's near hides what's far.
+fn Scene.paint_pieces(self, pen: CanvasRenderingContext2D, camera: Camera, mirror: F64) {
+  from_back = @pins.sorted_by(it => -it.position.y)
+  behind = from_back.partition_point(it => it.position.y > (@ball?.position.y else 0.0))
+  for it in from_back[..behind] { pins.paint(pen, camera, it, mirror: mirror) }
+  if @ball is some(ball) { ball.paint(pen, camera, mirror) }
+  for it in from_back[behind..] { pins.paint(pen, camera, it, mirror: mirror) }
+}
+
+fn paint_line(
+  pen: CanvasRenderingContext2D,
+  camera: Camera,
+  places: [Vector],
+  color: Str,
+  is_dotted: Bool,
+) {
+  pen.save()
+  pen.begin_path()
+
+  // A line that's drawn from its far end keeps its dots still while the camera moves.
+  for place in reverse places {
+    if place.y < camera.nearest_y() { break }
+    point = camera.see(place)
+    pen.line_to(point.x, point.y)
+  }
+
+  if is_dotted { pen.set_line_dash([0.1, 9.0]) }
+  pen.line_cap = :round
+  pen.line_width = 4
+  pen.stroke_style = color
+  pen.stroke()
+  pen.restore()
 }
 
 fn paint_neighbor(pen: CanvasRenderingContext2D, camera: Camera, middle: F64) {

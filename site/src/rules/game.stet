@@ -5,7 +5,7 @@ import ./deck { Crash }
 import ./oil { Oil }
 import ./pattern { Pattern }
 import ./pin { Pin }
-import ./score { Card }
+import ./score { Card, Mark }
 import ./shot { Shot }
 
 pub type Bowler = you | rival
@@ -37,6 +37,7 @@ pub data Delivery {
   oil: Frozen<Oil>,
   rack: List<Pin>,
   left: List<pin.Number>,
+  mark: Mark,
 }
 
 pub fn Delivery.felled(self) -> Int { @rack.size - @left.size }
@@ -115,10 +116,11 @@ pub fn Game.bowl(edit self, shot: Shot) -> Film {
   crash = Crash.of(run, rack, @oil)
   frame = @side(bowler).card.frame()
   left = crash.survivors(@side(bowler).standing)
-  @deliveries.push(Delivery { bowler, frame, shot, oil: Frozen.of(@oil), rack, left })
+  if bowler == :you { @you.record(crash) } else { @rival.record(crash) }
+  mark = @side(bowler).card.marks(frame).last() else panic("the ball wasn't recorded")
+  @deliveries.push(Delivery { bowler, frame, shot, oil: Frozen.of(@oil), rack, left, mark })
 
   // The ball never comes back to a square, so it's the same to move the oil once it has passed.
   _ = @oil.wear(run.track())
-  if bowler == :you { @you.record(crash) } else { @rival.record(crash) }
   Film { run, crash }
 }

@@ -1,0 +1,23 @@
+import test_tabs { BrowserTab, becomes_true, css, open_tab }
+
+// Every frame is really painted, so the tests ask for few of them.
+pub fn open_alley() -> BrowserTab {
+  tab = open_tab("/")
+  tab.set_frame_rate(4)
+  tab
+}
+
+pub fn set_shot(tab: BrowserTab, board: Int, angle: Int, speed: Int, spin: Int) {
+  for (label, amount) in [("Board", board), ("Angle", angle), ("Speed", speed), ("Spin", spin)] {
+    tab.type(label, "{amount}")
+  }
+}
+
+pub fn readings(tab: BrowserTab) -> List<Text> { tab.texts(css(".slider b")) }
+
+// Bowls, and jumps to the player's next ball.
+pub fn bowl(tab: BrowserTab) {
+  tab.click("Bowl")
+  tab.click("Skip")
+  expect becomes_true(2s, () => not tab.is_visible("Skip"))
+}

@@ -1,0 +1,107 @@
+// The game that's on the page, and the order in which things happen in it.
+import ./playback { Playback, Stretch }
+import ./rules/ball { Run }
+import ./rules/game { Bowler, Game }
+import ./rules/rival { Rival }
+import ./rules/shot { Shot }
+
+// How long the fallen pins stay in view.
+const linger_seconds = 1.0
+
+// The game as far as the player has seen it. A ball joins it once its pins have stopped.
+pub var game = Game(:house, u32(Random.below(1 << 32)))
+pub var rival = Rival.rex
+
+// The ball that's being shown, and how far it has got.
+pub var playing: Playback? = none
+pub var tick = 0
+
+// This falls from 1 to 0 as the camera returns from the pins.
+pub var lingering_zoom = 0.0
+
+var is_skipping = false
+
+// The player has one line for a full rack and another for spares, so that picking off a spare
+// doesn't lose the line that they're trying to keep.
+var strike_line = @game.pattern.tip
+var spare_line = shot.straight_ball
+
+pub live is_spare = 0 < @game.side(:you).standing.size < 10
+pub live line = if @is_spare { @spare_line } else { @strike_line }
+pub live can_bowl = @game.turn() == Bowler.you and not take_turns.running
+pub live is_busy = take_turns.running
+pub live is_over = @game.turn() is none and not take_turns.running
+
+live fresh_oil = @game.pattern.fresh()
+
+// Where the player's line would go if nobody had bowled yet.
+pub live guide = Run.of(@line, @fresh_oil)
+
+pub fn set_line(shot: Shot) {
+  if not @can_bowl { return }
+  if @is_spare { @spare_line = shot } else { @strike_line = shot }
+}
+
+pub fn bowl() {
+  if @can_bowl { take_turns(@line) }
+}
+
+// Jumps to the player's next ball.
+pub fn skip() { @is_skipping = take_turns.running }
+
+pub fn name_of(bowler: Bowler) -> Text {
+  if bowler == :you { "You" } else { @rival.label }
+}
+
+action take_turns(shot: Shot) {
+  skip if running
+
+  @is_skipping = false
+  await deliver(shot)
+  while @game.turn() == Bowler.rival {
+    await pull_back()
+    await deliver(@rival.next_shot(@game))
+  }
+
+  await pull_back()
+}
+
+fn deliver(shot: Shot) {
+  var next = @game
+  film = next.bowl(shot)
+  delivery = next.deliveries[next.deliveries.size - 1]
+  guide_line = if delivery.bowler == :you { playback.line_of(@guide) } else { [] }
+  shown = Playback { delivery, film, guide: guide_line }
+  (@playing, @tick) = (shown, 0)
+  for Stretch { from, to, pace } in shown.stretches() {
+    await animate(
+      F64(to - from) * ball.tick / pace,
+      share => @tick = from + part_of(to - from, share),
+    )
+  }
+
+  @game = next
+  await animate(linger_seconds, _ => {})
+  @playing = none
+}
+
+fn pull_back() {
+  await animate(0.55, share => @lingering_zoom = playback.ease(1.0 - share))
+}
+
+fn part_of(whole: Int, share: F64) -> Int { (F64(whole) * share).round().to_int_clamped(0, whole) }
+
+// Calls `show` on each frame with the share of `seconds` that has passed, from 0 to 1.
+fn animate(seconds: F64, show: fn(F64)) {
+  var passed = 0.0, last_frame: F64? = none
+  while passed < seconds and not @is_skipping {
+    show(passed / seconds)
+    now = await Window.next_frame()
+
+    // A hidden tab gets no frames, so a long gap counts as a short one.
+    passed += min(now - (last_frame else now), 250.0) / 1000.0
+    last_frame = now
+  }
+
+  show(1.0)
+}

@@ -1,0 +1,75 @@
+// The four things that the player chooses, and the button that lets the ball go.
+import /site/src/rules/game { Bowler }
+import /site/src/rules/lane
+import /site/src/rules/shot
+import /site/src/rules/words
+import /site/src/session { set_line }
+
+live heading = match session.playing?.delivery.bowler else session.game.turn() {
+  some(:rival) => "{session.rival.label} is bowling"
+  _ if session.is_busy => "Your ball"
+  _ if session.is_spare => "Pick up the {words.pins(session.game.side(:you).standing)}"
+  _ => "Your strike line"
+}
+
+pub view Controls() {
+  // The sliders show whichever ball is on the lane, so the player can learn from the rival's.
+  live shown = session.playing?.delivery.shot else session.line
+
+  <section class="controls" aria-label="Shot">
+    <h2>{@heading}</h2>
+    // Boards are counted from the right, so this slider runs the same way.
+    <Slider
+      label="Board"
+      reading="{@shown.board}"
+      dir="rtl"
+      range={(1, lane.boards, 1)}
+      amount={@shown.board}
+      on.move={set_line(session.line.nudged(board: value))}
+    />
+    <Slider
+      label="Angle"
+      reading={words.angle(@shown.angle)}
+      range={(-shot.widest_angle, shot.widest_angle, shot.angle_step)}
+      amount={@shown.angle}
+      on.move={set_line(session.line.nudged(angle: value))}
+    />
+    <Slider
+      label="Speed"
+      reading="{@shown.speed} mph"
+      range={(shot.slowest, shot.fastest, 1)}
+      amount={@shown.speed}
+      on.move={set_line(session.line.nudged(speed: value))}
+    />
+    <Slider
+      label="Spin"
+      reading={words.spin(@shown.spin)}
+      range={(-shot.most_spin, shot.most_spin, shot.spin_step)}
+      amount={@shown.spin}
+      on.move={set_line(session.line.nudged(spin: value))}
+    />
+    <button class="primary bowl" disabled={not session.can_bowl} on.click={session.bowl()}>
+      "Bowl"
+    </button>
+  </section>
+}
+
+// `range` has the least, the most and the step. `on.move` is told how far the slider has moved.
+view Slider(label: Str, reading: Str, range: (Int, Int, Int), amount: Int, on.move: Int, ...input) {
+  <div class="slider">
+    <span aria-hidden="true">{label}</span>
+    <b aria-hidden="true">{reading}</b>
+    <input
+      type="range"
+      aria-label={label}
+      aria-valuetext={reading}
+      min={range.0}
+      max={range.1}
+      step={range.2}
+      value={amount}
+      disabled={not session.can_bowl}
+      on.input={on.move(value - amount)}
+      ...
+    />
+  </div>
+}

@@ -1,0 +1,63 @@
+.stage {
+  position: relative;
+  min-height: 0;
+  overflow: hidden;
+  border-radius: var(--radius);
+  background: #07080f;
+}
+
+canvas {
+  position: absolute;
+  inset: 0;
+  width: 100%;
+  height: 100%;
+}
+
+.callout {
+  position: absolute;
+  inset: auto 0 12%;
+  display: grid;
+  justify-items: center;
+  pointer-events: none;
+}
+
+.callout p {
+  margin: 0;
+  padding: 0.5rem 2rem 0.6rem;
+  border: 2px solid var(--bowler);
+  border-radius: 1rem;
+  background: rgb(10 11 26 / 0.88);
+  font: italic 800 2rem/1.1 var(--font-heading);
+  text-align: center;
+  animation: arrive 0.3s cubic-bezier(0.2, 1.6, 0.5, 1);
+}
+
+.callout p.cleared {
+  font-size: clamp(2.4rem, 6vw, 3.6rem);
+  text-transform: uppercase;
+  text-shadow: 0 0 1.2rem var(--bowler);
+  box-shadow: 0 0 2.5rem color-mix(in srgb, var(--bowler) 55%, transparent);
+}
+
+.callout small {
+  display: block;
+  color: var(--bowler);
+  font: 600 0.8rem/1.4 var(--font-sans);
+  letter-spacing: 0.1em;
+  text-shadow: none;
+  text-transform: uppercase;
+}
+
+.skip {
+  position: absolute;
+  inset: auto 0.75rem 0.75rem auto;
+  background: var(--card);
+}
+
+@keyframes arrive {
+  from { opacity: 0; scale: 0.6 }
+}
+
+@media (prefers-reduced-motion: reduce) {
+  .callout p { animation: none }
+}

@@ -1,0 +1,67 @@
+// The lane, and what's written over it.
+import browser
+import icons { Icon }
+import /site/src/draw/scene { Scene }
+import /site/src/draw/sphere { Sphere }
+import /site/src/draw/surface { Surface }
+import /site/src/playback
+import /site/src/rules/ball { Ball }
+import /site/src/rules/game { Bowler }
+import /site/src/rules/words
+import /site/src/session
+
+live guide = playback.line_of(session.guide)
+
+live scene = match session.playing {
+  some(shown) => shown.scene_at(session.tick)
+  none if session.game.turn() == Bowler.you => {
+    Ball { position, roll, .. } = Ball.released(session.line)
+    Scene {
+      pins: session.game.rack(),
+      ball: Sphere { bowler: :you, position, roll },
+      guide: @guide,
+    }
+  }
+  none => Scene { pins: session.game.rack(), ball: none }
+}
+
+live zoom = session.playing?.zoom_at(session.tick) else session.lingering_zoom
+
+pub view Stage() {
+  var resizes = 0
+
+  task paint {
+    restart on @scene, @zoom, @resizes
+
+    await next_draw()
+    surface = Surface.of(document.element("canvas#lane")) else return
+
+    // For someone who has asked for less motion, the camera cuts instead of gliding.
+    is_calm = Window.matches_media("(prefers-reduced-motion: reduce)")
+    @scene.paint(surface, if is_calm { @zoom.round() } else { @zoom })
+  }
+
+  <section class="stage" aria-label="Lane">
+    <canvas
+      id="lane"
+      role="img"
+      aria-label="The lane, from behind the foul line"
+      on.mount={ResizeObserver(_ => @resizes += 1).observe(element)}
+    ></canvas>
+    <div class="callout" role="status">
+      if session.playing is some(shown) and session.tick >= shown.end() {
+        <p class="by-{shown.delivery.bowler.name}" class.cleared={shown.delivery.left.is_empty()}>
+          <small>{session.name_of(shown.delivery.bowler)}</small>
+          " "
+          {words.outcome(shown.delivery)}
+        </p>
+      }
+    </div>
+    if session.is_busy {
+      <button class="skip small" on.click={session.skip()}>
+        "Skip"
+        <Icon name={icons.fast_forward}/>
+      </button>
+    }
+  </section>
+}
