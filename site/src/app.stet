@@ -1,4 +1,5 @@
 import ./views/controls { Controls }
+import ./views/scoreboard { Scoreboard }
 import ./views/stage { Stage }
 
 view Page() {
@@ -6,6 +7,7 @@ view Page() {
     <header>
       <h1>"The Lane Is " <em>"Changing"</em></h1>
     </header>
+    <Scoreboard/>
     <div class="play">
       <Stage/>
       <aside>

@@ -21,3 +21,17 @@ pub fn bowl(tab: BrowserTab) {
   tab.click("Skip")
   expect becomes_true(2s, () => not tab.is_visible("Skip"))
 }
+
+pub fn bowl_gutter_ball(tab: BrowserTab) {
+  set_shot(tab, 1, 400, 22, 0)
+  bowl(tab)
+}
+
+// The marks in each of a bowler's ten frames, where `bowler` is "you" or "rival".
+pub fn marks(tab: BrowserTab, bowler: Str) -> List<Text> {
+  tab.texts(css(".frame.by-{bowler} .marks")).map(text => text.replace(" ", ""))
+}
+
+pub fn running_totals(tab: BrowserTab, bowler: Str) -> List<Int> {
+  tab.texts(css(".frame.by-{bowler} .running")).filter_map(text => text.to_int())
+}
