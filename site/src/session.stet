@@ -1,9 +1,11 @@
 // The game that's on the page, and the order in which things happen in it.
 import ./playback { Playback, Stretch }
+import ./rules/aim
 import ./rules/ball { Run }
 import ./rules/game { Bowler, Game }
 import ./rules/rival { Rival }
 import ./rules/shot { Shot }
+import ./rules/vector { Vector }
 
 // How long the fallen pins stay in view.
 const linger_seconds = 1.0
@@ -41,6 +43,9 @@ pub fn set_line(shot: Shot) {
   if not @can_bowl { return }
   if @is_spare { @spare_line = shot } else { @strike_line = shot }
 }
+
+// Turns the line so that its guide passes through a place.
+pub fn aim_at(place: Vector) { set_line(aim.through(place, @line, @fresh_oil)) }
 
 pub fn bowl() {
   if @can_bowl { take_turns(@line) }

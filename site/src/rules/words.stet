@@ -18,6 +18,10 @@ pub fn spin(rpm: shot.Spin) -> Text {
 
 pub fn pins(numbers: [pin.Number]) -> Text { numbers.map(number => "{number}").join("-") }
 
+pub fn entry(board: F64?) -> Text {
+  if board is some(found) { "board {found.to_fixed(1)}" } else { "the gutter" }
+}
+
 pub fn outcome(delivery: Delivery) -> Text {
   match delivery.mark {
     :strike => "Strike"

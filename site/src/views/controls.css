@@ -26,40 +26,10 @@ h2 {
   white-space: nowrap;
 }
 
-/* Most of these run both ways from the middle, so the track isn't filled up to the thumb. */
-.slider :global(input) {
+.slider input {
   grid-column: 1 / -1;
   width: 100%;
-  height: 1.5rem;
-  min-height: 0;
-  margin: 0;
-  padding: 0;
-  border: 0;
-  background: linear-gradient(#4b5280 0 0) center / 100% 4px no-repeat;
-  box-shadow: none;
-  appearance: none;
-  cursor: pointer;
-}
-
-.slider :global(input)::-webkit-slider-thumb {
-  width: 1.15rem;
-  height: 1.15rem;
-  border-radius: 50%;
-  background: var(--you);
-  appearance: none;
-}
-
-.slider :global(input)::-moz-range-thumb {
-  width: 1.15rem;
-  height: 1.15rem;
-  border: 0;
-  border-radius: 50%;
-  background: var(--you);
-}
-
-.slider :global(input):disabled {
-  cursor: default;
-  filter: grayscale(1);
+  accent-color: var(--you);
 }
 
 .bowl {

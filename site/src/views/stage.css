@@ -1,6 +1,6 @@
 .stage {
   position: relative;
-  min-height: 0;
+  container: stage / size;
   overflow: hidden;
   border-radius: var(--radius);
   background: #07080f;
@@ -11,6 +11,11 @@ canvas {
   inset: 0;
   width: 100%;
   height: 100%;
+}
+
+canvas.aimable {
+  cursor: crosshair;
+  touch-action: none;
 }
 
 .callout {

@@ -1,6 +1,7 @@
 // The lane, and what's written over it.
 import browser
 import icons { Icon }
+import /site/src/dragging
 import /site/src/draw/scene { Scene }
 import /site/src/draw/sphere { Sphere }
 import /site/src/draw/surface { Surface }
@@ -9,6 +10,7 @@ import /site/src/rules/ball { Ball }
 import /site/src/rules/game { Bowler }
 import /site/src/rules/words
 import /site/src/session
+import ./deck_map { DeckMap }
 
 live guide = playback.line_of(session.guide)
 
@@ -47,7 +49,13 @@ pub view Stage() {
       role="img"
       aria-label="The lane, from behind the foul line"
       on.mount={ResizeObserver(_ => @resizes += 1).observe(element)}
+      class.aimable={session.can_bowl}
+      on.pointerdown={dragging.start(event)}
+      on.pointermove={dragging.follow(event)}
+      on.pointerup={dragging.end(event, is_canceled: false)}
+      on.pointercancel={dragging.end(event, is_canceled: true)}
     ></canvas>
+    if session.can_bowl { <DeckMap/> }
     <div class="callout" role="status">
       if session.playing is some(shown) and session.tick >= shown.end() {
         <p class="by-{shown.delivery.bowler.name}" class.cleared={shown.delivery.left.is_empty()}>

@@ -1,0 +1,64 @@
+// Setting up a shot by dragging on the lane.
+import ./draw/camera { Camera }
+import ./rules/lane
+import ./rules/shot { Shot }
+import ./rules/vector { Vector }
+import ./session
+
+// A drag that starts this near the foul line moves the ball. Any other aims it.
+const ball_zone = 110.0
+
+// A line can't be aimed at a place nearer than this, where a small move would swing it wildly.
+const nearest_target = 120.0
+
+type Handle = ball | aim
+data Drag { pointer: Int, handle: Handle, line_before: Shot, balls_bowled: Size }
+
+var drag: Drag? = none
+
+fn place_of(event: PointerEvent) -> Vector {
+  Camera(event.width, event.height, 0.0).place_at(event.x, event.y)
+}
+
+pub fn start(event: PointerEvent) {
+  if not session.can_bowl or event.button != 0 or @drag is not none { return }
+  handle = if place_of(event).y < ball_zone { Handle.ball } else { Handle.aim }
+  @drag = Drag {
+    pointer: event.id,
+    handle,
+    line_before: session.line,
+    balls_bowled: session.game.deliveries.size,
+  }
+
+  follow(event)
+}
+
+// A drag belongs to one pointer, and to the ball that it began on.
+fn held_by(event: PointerEvent) -> Drag? {
+  held = try @drag
+  if held.pointer == event.id and held.balls_bowled == session.game.deliveries.size {
+    held
+  } else {
+    none
+  }
+}
+
+pub fn follow(event: PointerEvent) {
+  held = held_by(event) else return
+  if held.handle == Handle.ball {
+    session.set_line(Shot { ..session.line, board: lane.nearest_board(foul_line_x(event)) })
+  } else {
+    place = place_of(event)
+    session.aim_at(Vector { ..place, y: max(place.y, nearest_target) })
+  }
+}
+
+fn foul_line_x(event: PointerEvent) -> F64 {
+  middle = Camera(event.width, event.height, 0.0).see(Vector {})
+  (event.x - middle.x) / middle.scale
+}
+
+pub fn end(event: PointerEvent, is_canceled: Bool) {
+  if is_canceled and held_by(event) is some(held) { session.set_line(held.line_before) }
+  if @drag?.pointer == event.id { @drag = none }
+}

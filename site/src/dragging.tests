@@ -1,0 +1,76 @@
+import test_tabs { BrowserTab, css }
+import ./helpers { bowl, open_alley, readings, set_shot }
+
+with test_tabs
+
+const canvas = "#lane"
+
+// Where a place on the lane shows, in pixels from the canvas's corner.
+fn pixel(tab: BrowserTab, x: F64, y: F64) -> (F64, F64) {
+  box = tab.bounding_box(css(canvas))
+  point = Camera(box.width, box.height, 0.0).see(Vector { x, y })
+  (point.x, point.y)
+}
+
+fn point(tab: BrowserTab, x: F64, y: F64) {
+  (across, down) = pixel(tab, x, y)
+  tab.point_at(css(canvas), across, down)
+}
+
+test "dragging the ball changes its board and nothing else" {
+  tab = open_alley()
+  point(tab, 0.0, 0.0)
+  tab.pointer_down()
+  point(tab, 10.6, 0.0)
+  expect readings(tab) == ["10", "2.20° right", "17 mph", "325 rpm left"]
+  point(tab, 30.0, 0.0)
+  tab.pointer_up()
+  point(tab, 0.0, 0.0)
+  expect tab.value("Board") == "1"
+}
+
+test "pointing at a pin aims at it, and the ball goes there" {
+  tab = open_alley()
+  set_shot(tab, 20, 0, 18, 0)
+  point(tab, -18.0, 751.0)
+  tab.pointer_down()
+  tab.pointer_up()
+
+  // Eighteen inches across in 751 is 1.37 degrees, give or take a pixel.
+  expect tab.value("Angle") is "-136" | "-138"
+  bowl(tab)
+  expect tab.has_text(css(".controls h2"), "Pick up the 1-2-3")
+  expect not tab.has_text(css(".controls h2"), "7")
+}
+
+test "a touch that's interrupted puts the line back" {
+  tab = open_alley()
+  (x, y) = pixel(tab, -10.0, 400.0)
+  tab.finger_down(css(canvas), x, y)
+  expect tab.value("Angle") != "220"
+  tab.cancel_touch()
+  expect tab.value("Angle") == "220"
+}
+
+test "a second finger doesn't disturb a drag" {
+  tab = open_alley()
+  (x, y) = pixel(tab, 10.6, 0.0)
+  tab.finger_down(css(canvas), x, y)
+  tab.finger_down(css(canvas), x - 100.0, y - 200.0, finger: 2)
+  tab.finger_up(finger: 2)
+  expect tab.value("Board") == "10" and tab.value("Angle") == "220"
+  tab.finger_move(css(canvas), pixel(tab, -10.6, 0.0).0, y)
+  expect tab.value("Board") == "30"
+}
+
+test "the map of the deck shows the pins that stand, and where the guide meets them" {
+  tab = open_alley()
+  set_shot(tab, 1, 0, 12, 0)
+  expect tab.texts(css("figcaption b")) == ["board 1.0"]
+  expect (tab.attribute(css("circle.ball"), "cx") else "").starts_with("20.2")
+  tab.type("Angle", "100")
+  expect tab.texts(css("figcaption b")) == ["the gutter"]
+  tab.type("Angle", "0")
+  bowl(tab)
+  expect tab.texts(css(".standing text")).join(" ") == "1 2 3 4 5 6 7 8 9"
+}
