@@ -1,3 +1,4 @@
+import ./views/coach { Coach }
 import ./views/controls { Controls }
 import ./views/scoreboard { Scoreboard }
 import ./views/stage { Stage }
@@ -12,6 +13,7 @@ view Page() {
       <Stage/>
       <aside>
         <Controls/>
+        <Coach/>
       </aside>
     </div>
   </main>

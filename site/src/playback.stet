@@ -14,8 +14,9 @@ const shown_spin = 0.4
 const slow_ticks = 44
 const slow_pace = 0.4
 
-// `guide` is the line that the player was shown. The rival's balls have none.
-pub data Playback { delivery: Delivery, film: Film, guide: List<Vector> }
+// `number` is the ball's position among the game's deliveries. `guide` is the line that the player
+// was shown, and is empty for the rival.
+pub data Playback { number: Size, delivery: Delivery, film: Film, guide: List<Vector> }
 
 // A stretch of the film, and how fast to show it.
 pub data Stretch { from: Int, to: Int, pace: F64 }
@@ -34,7 +35,7 @@ pub fn Playback.stretches(self) -> List<Stretch> {
 fn Playback.arrival(self) -> Int { @film.run.tick_at(deck.arrival_y) }
 
 // The tick at which the last pin stops.
-pub fn Playback.end(self) -> Int { @arrival() + @film.crash.decks.size - 1 }
+fn Playback.end(self) -> Int { @arrival() + @film.crash.decks.size - 1 }
 
 fn Playback.deck_at(self, tick: Int) -> read Deck {
   @film.crash.decks[tick.clamp(@arrival(), @end()) - @arrival()]

@@ -74,9 +74,10 @@ action take_turns(shot: Shot) {
 fn deliver(shot: Shot) {
   var next = @game
   film = next.bowl(shot)
-  delivery = next.deliveries[next.deliveries.size - 1]
+  number = @game.deliveries.size
+  delivery = next.deliveries[number]
   guide_line = if delivery.bowler == :you { playback.line_of(@guide) } else { [] }
-  shown = Playback { delivery, film, guide: guide_line }
+  shown = Playback { number, delivery, film, guide: guide_line }
   (@playing, @tick) = (shown, 0)
   for Stretch { from, to, pace } in shown.stretches() {
     await animate(

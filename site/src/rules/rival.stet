@@ -41,8 +41,8 @@ pub fn Rival.next_shot(self, game: Game) -> Shot {
 
 fn Rival.strike_shot(self, game: Game) -> Shot {
   style = @style(game)
-  pocket = lane.x_of(lane.pocket) * if style.spin > 0 { -1.0 } else { 1.0 }
-  (target, oil) = (Vector { x: pocket, y: lane.head_pin_y }, @remembered_oil(game))
+  target = Vector { x: lane.x_of(style.pocket()), y: lane.head_pin_y }
+  oil = @remembered_oil(game)
 
   // When a line needs too much angle, they move their feet toward the side that it hooks to.
   var planned = aim.through(target, style, oil)

@@ -23,6 +23,11 @@ pub Shot is Json
 
 pub const straight_ball = Shot { board: 20, angle: 0, speed: 18, spin: 0 }
 
+// The board between the head pin and its neighbor, on the side that this shot hooks from.
+pub fn Shot.pocket(self) -> F64 {
+  if @spin > 0 { 40.0 - lane.pocket } else { lane.pocket }
+}
+
 // The shot with each part moved by some amount, as far as its limits allow.
 pub fn Shot.nudged(self, board: Int = 0, angle: Int = 0, speed: Int = 0, spin: Int = 0) -> Shot {
   Shot {

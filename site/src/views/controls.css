@@ -29,7 +29,6 @@ h2 {
 .slider input {
   grid-column: 1 / -1;
   width: 100%;
-  accent-color: var(--you);
 }
 
 .bowl {

@@ -53,6 +53,12 @@ canvas.aimable {
   text-transform: uppercase;
 }
 
+.callout .drift {
+  color: var(--gold);
+  letter-spacing: 0;
+  text-transform: none;
+}
+
 .skip {
   position: absolute;
   inset: auto 0.75rem 0.75rem auto;

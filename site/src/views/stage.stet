@@ -7,6 +7,7 @@ import /site/src/draw/sphere { Sphere }
 import /site/src/draw/surface { Surface }
 import /site/src/playback
 import /site/src/rules/ball { Ball }
+import /site/src/rules/drift { Drift }
 import /site/src/rules/game { Bowler }
 import /site/src/rules/words
 import /site/src/session
@@ -57,13 +58,7 @@ pub view Stage() {
     ></canvas>
     if session.can_bowl { <DeckMap/> }
     <div class="callout" role="status">
-      if session.playing is some(shown) and session.tick >= shown.end() {
-        <p class="by-{shown.delivery.bowler.name}" class.cleared={shown.delivery.left.is_empty()}>
-          <small>{session.name_of(shown.delivery.bowler)}</small>
-          " "
-          {words.outcome(shown.delivery)}
-        </p>
-      }
+      if session.playing is some(shown) { <Callout number={shown.number}/> }
     </div>
     if session.is_busy {
       <button class="skip small" on.click={session.skip()}>
@@ -72,4 +67,16 @@ pub view Stage() {
       </button>
     }
   </section>
+}
+
+// A ball's result, which shows once the ball has joined the game.
+view Callout(number: Size) {
+  delivery = session.game.deliveries.get(number) else return
+  drift = Drift.of(session.game, number)
+
+  <p class="by-{delivery.bowler.name}" class.cleared={delivery.left.is_empty()}>
+    <small>{session.name_of(delivery.bowler)}</small>
+    " {words.outcome(delivery)} "
+    if drift.is_noticeable() { <small class="drift">{words.verdict(drift)}</small> }
+  </p>
 }

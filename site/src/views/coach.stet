@@ -1,0 +1,31 @@
+// What the player's last strike ball did, which is their only clue to the oil during a game.
+import /site/src/rules/drift { Drift }
+import /site/src/rules/game { Delivery }
+import /site/src/rules/words
+import /site/src/session
+
+live latest =
+  session.game.deliveries.find_last_where(it => it.bowler == :you and it.is_at_full_rack())
+
+pub view Coach() {
+  <section class="coach" aria-label="Coach">
+    if @latest is some(number) {
+      <LastBall delivery={session.game.deliveries[number]} drift={Drift.of(session.game, number)}/>
+    } else {
+      <h2>"This line finds the pocket. For now."</h2>
+      <p>
+        "Every ball moves the lane's invisible oil. The dots show where a shot would go on "
+        <em>"fresh"</em>
+        " oil, so watch how far yours strays from them."
+      </p>
+      <p>"Drag the ball to move it, and drag down the lane to aim."</p>
+    }
+  </section>
+}
+
+view LastBall(delivery: Delivery, drift: Drift) {
+  <small>"Frame {delivery.frame + 1}: {words.outcome_and_leave(delivery)}"</small>
+  <h2 class.drifted={drift.is_noticeable()}>{words.verdict(drift)}</h2>
+  <p>{words.observation(drift)}</p>
+  <p class="advice">{words.advice(drift, delivery.shot)}</p>
+}

@@ -1,0 +1,28 @@
+import test_tabs { BrowserTab, css }
+import /site/src/helpers { bowl, bowl_gutter_ball, open_alley, set_shot }
+
+with test_tabs
+
+fn coach(tab: BrowserTab) -> List<Text> { tab.texts(css(".coach > *")) }
+
+test "the coach reports on the last strike ball, and not on a spare" {
+  tab = open_alley()
+  expect coach(tab)[0] == "This line finds the pocket. For now."
+  set_shot(tab, 1, 0, 12, 0)
+  bowl(tab)
+  bowl_gutter_ball(tab)
+  expect coach(tab)[..3] == ["Frame 1: 1 pin", "Held its line", "It reached board 1.0."]
+}
+
+test "a line that's never changed drifts left, and the coach says to aim right" {
+  tab = open_alley()
+  while not tab.has_text(css(".coach"), "Frame 8") { bowl(tab) }
+  [_, verdict, observation, advice] = coach(tab) else panic("the coach has another form")
+  drifted = verdict.split(' ').list()[1].to_float() else panic("no figure")
+  expect verdict.ends_with("boards left") and drifted > 3.0
+  expect observation
+    == "It reached board {(17.7 + drifted).to_fixed(1)}, where fresh oil would have taken it to board 17.7."
+  expect advice.starts_with(
+    "Aim the dots about {drifted.round().to_fixed(0)} boards right of the pocket"
+  )
+}
