@@ -11,7 +11,7 @@ pub type Coat = Int where 0 <= it <= full_coat
 const lift_rates: [Int] = [55, 40, 15]
 
 // How many thousandths of the oil on the ball rub off on each of those squares.
-const smear_rates: [Int] = [3, 2, 1]
+const smear_rates: [Int] = [6, 4, 2]
 
 const track_reach = 2
 
