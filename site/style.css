@@ -2,13 +2,15 @@
 
 @palette { color: #ffc857; gray: cool }
 
+/* The page is always dark. The light colors are only for paper. */
 :root {
   --radius: 0.7rem;
-  --background: #0b0c1c;
-  --card: #171a33;
-  --popover: #171a33;
-  --border: #2c3156;
-  --muted-foreground: #a9aecb;
+  --background: light-dark(white, #0b0c1c);
+  --card: light-dark(white, #171a33);
+  --popover: light-dark(white, #171a33);
+  --muted: light-dark(#eee, #252a4d);
+  --border: light-dark(#ddd, #2c3156);
+  --muted-foreground: light-dark(#555, #a9aecb);
   --you: hsl(186 80% 58%);
   --rival: hsl(345 90% 72%);
   --gold: #ffc857;

@@ -1,5 +1,7 @@
+import ./session
 import ./views/coach { Coach }
 import ./views/controls { Controls }
+import ./views/review { Review }
 import ./views/scoreboard { Scoreboard }
 import ./views/stage { Stage }
 
@@ -9,12 +11,16 @@ view Page() {
       <h1>"The Lane Is " <em>"Changing"</em></h1>
     </header>
     <Scoreboard/>
-    <div class="play">
-      <Stage/>
-      <aside>
-        <Controls/>
-        <Coach/>
-      </aside>
-    </div>
+    if session.is_over {
+      <Review/>
+    } else {
+      <div class="play">
+        <Stage/>
+        <aside>
+          <Controls/>
+          <Coach/>
+        </aside>
+      </div>
+    }
   </main>
 }

@@ -34,7 +34,8 @@ pub live can_bowl = @game.turn() == Bowler.you and not take_turns.running
 pub live is_busy = take_turns.running
 pub live is_over = @game.turn() is none and not take_turns.running
 
-live fresh_oil = @game.pattern.fresh()
+live pattern = @game.pattern
+pub live fresh_oil = Frozen.of(@pattern.fresh())
 
 // Where the player's line would go if nobody had bowled yet.
 pub live guide = Run.of(@line, @fresh_oil)

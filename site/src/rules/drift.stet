@@ -48,6 +48,12 @@ pub fn Drift.of(game: Game, number: Size) -> Drift {
   }
 }
 
+// How much of the oil has left the lane on the balls.
+pub fn percent_gone(game: Game) -> Int {
+  fresh = game.pattern.fresh().total()
+  percent(fresh - game.oil.total(), fresh)
+}
+
 // In tenths of a board. A ball in the gutter counts as being at the lane's edge.
 fn arrival(run: Run) -> Int {
   (lane.board_at(run.x_at(lane.head_pin_y)) * 10.0).round().to_int_clamped(5, 395)

@@ -41,7 +41,6 @@ pub data Delivery {
 }
 
 pub fn Delivery.felled(self) -> Int { @rack.size - @left.size }
-pub fn Delivery.is_at_full_rack(self) -> Bool { @rack.size == 10 }
 
 // All that happened to one ball, tick by tick, for the page to play back.
 pub data Film { run: Run, crash: Crash }
@@ -77,6 +76,11 @@ pub fn Game.turn(self) -> Bowler? {
 
   if not @you.card.is_full() and @you.card.frame() <= @rival.card.frame() { return :you }
   if @rival.card.is_full() { none } else { :rival }
+}
+
+// The position among the deliveries of a bowler's latest ball at all ten pins.
+pub fn Game.latest_strike_ball(self, bowler: Bowler) -> Size? {
+  @deliveries.find_last_where(it => it.bowler == bowler and it.rack.size == 10)
 }
 
 // The pins that are set for the next ball. The seed places them, so a game can be bowled again

@@ -64,12 +64,9 @@ fn Rival.style(self, game: Game) -> Shot {
 
 // The player's latest first ball, if it was a hook that knocked most of the pins down.
 fn borrowed_line(game: Game) -> Shot {
-  latest = game.deliveries.last_where(it => it.bowler == :you and it.is_at_full_rack())
-  if latest is some(yours) and yours.shot.spin.abs() >= 250 and yours.felled() >= 7 {
-    return yours.shot
-  }
-
-  game.pattern.tip
+  latest = game.latest_strike_ball(:you) else return game.pattern.tip
+  yours = game.deliveries[latest]
+  if yours.shot.spin.abs() >= 250 and yours.felled() >= 7 { yours.shot } else { game.pattern.tip }
 }
 
 fn spare_shot(standing: [pin.Number], game: Game) -> Shot {

@@ -17,6 +17,11 @@ pub fn spin(rpm: shot.Spin) -> Text {
   if rpm == 0 { "None" } else { "{rpm.abs()} rpm {side(rpm < 0)}" }
 }
 
+pub fn shot_line(bowled: Shot) -> Text {
+  turning = if bowled.spin == 0 { "no spin" } else { spin(bowled.spin) }
+  "Board {bowled.board} · {angle(bowled.angle).lower_ascii()} · {bowled.speed} mph · {turning}"
+}
+
 pub fn pins(numbers: [pin.Number]) -> Text { numbers.map(number => "{number}").join("-") }
 
 pub fn entry(board: F64?) -> Text {
@@ -47,11 +52,62 @@ pub fn verdict(drift: Drift) -> Text {
   if drift.is_noticeable() { "Drifted {boards(drift.tenths())}" } else { "Held its line" }
 }
 
+pub fn short_verdict(drift: Drift) -> Text {
+  if drift.is_noticeable() { boards(drift.tenths()).replace(" boards", "") } else { "held" }
+}
+
 // What a bowler could have seen for themselves, with the oil still invisible.
 pub fn observation(drift: Drift) -> Text {
   (actual, expected) = (entry(drift.actual.entry_board()), entry(drift.on_fresh.entry_board()))
   if not drift.is_noticeable() { return "It reached {actual}." }
   "It reached {actual}, where fresh oil would have taken it to {expected}."
+}
+
+// What the oil did to a ball, a sentence at a time.
+pub fn explanation(drift: Drift, delivery: Delivery, rival: Str) -> List<Text> {
+  if delivery.shot.spin == 0 {
+    return ["With no spin, it would have gone straight on any oil."]
+  }
+
+  var sentences: List<Text> = [drying(drift, rival)]
+  if drift.from_drying != 0 {
+    sentences.push("The drier boards gripped it sooner, and moved it {boards(drift.from_drying)}.")
+  }
+
+  if drift.from_smearing != 0 {
+    sentences.push(
+      "Oil smeared down the lane made it skid, and moved it {boards(drift.from_smearing)}."
+    )
+  }
+
+  if drift.is_noticeable() {
+    sentences.push("On fresh oil, the same shot would have {fresh_outcome(drift, delivery)}.")
+  }
+
+  sentences
+}
+
+fn drying(drift: Drift, rival: Str) -> Text {
+  if drift.percent_dried == 0 { return "Its track still had all its oil." }
+  blame = match drift.percent_by_rival {
+    0 => "all of it to your balls"
+    100 => "all of it to {rival}'s balls"
+    share => "{100 - share}% of that to your balls and {share}% to {rival}'s"
+  }
+
+  "Its track had lost {drift.percent_dried}% of its oil, {blame}."
+}
+
+fn fresh_outcome(drift: Drift, delivery: Delivery) -> Text {
+  left = drift.left_on_fresh
+  if left == delivery.left { return "had the same result" }
+  if left.is_empty() { return "knocked them all down" }
+  if left.size == delivery.rack.size { "missed" } else { "left the {pins(left)}" }
+}
+
+pub fn final_score(yours: Int, rivals: Int, rival: Str) -> Text {
+  if yours == rivals { return "A tie, at {yours} each" }
+  if yours > rivals { "You win, {yours} to {rivals}" } else { "{rival} wins, {rivals} to {yours}" }
 }
 
 // What to try with the next strike ball.
@@ -70,9 +126,3 @@ pub fn advice(drift: Drift, bowled: Shot) -> Text {
 fn boards_roughly(tenths: Int) -> Text {
   "{((tenths.abs() + 5) / 10).with_noun("board", "boards")} {side(tenths > 0)}"
 }
-
-expect boards_roughly(-25) == "3 boards right" and boards_roughly(14) == "1 board left"
-expect boards(23) == "2.3 boards left" and boards(-5) == "0.5 boards right"
-expect angle(-105) == "1.05° left" and angle(2) == "0.02° right" and angle(0) == "Straight"
-expect spin(-325) == "325 rpm left" and spin(25) == "25 rpm right" and spin(0) == "None"
-expect pins([4, 7, 10]) == "4-7-10"

@@ -4,12 +4,9 @@ import /site/src/rules/game { Delivery }
 import /site/src/rules/words
 import /site/src/session
 
-live latest =
-  session.game.deliveries.find_last_where(it => it.bowler == :you and it.is_at_full_rack())
-
 pub view Coach() {
   <section class="coach" aria-label="Coach">
-    if @latest is some(number) {
+    if session.game.latest_strike_ball(:you) is some(number) {
       <LastBall delivery={session.game.deliveries[number]} drift={Drift.of(session.game, number)}/>
     } else {
       <h2>"This line finds the pocket. For now."</h2>
