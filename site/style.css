@@ -46,6 +46,11 @@ h1 em {
   text-shadow: 0 0 1rem rgb(255 170 60 / 0.6);
 }
 
+.best {
+  margin-right: 0.75rem;
+  font-size: 0.9rem;
+}
+
 .play {
   display: grid;
   flex: 1;

@@ -1,8 +1,21 @@
-import test_tabs { BrowserTab, becomes_true, css, open_tab }
+import json
+import test_tabs { BrowserTab, becomes_true, css, open_blank_tab, open_tab }
+import ./memory { Memory }
+import ./rules/saved { SavedGame }
 
 // Every frame is really painted, so the tests ask for few of them.
 pub fn open_alley() -> BrowserTab {
   tab = open_tab("/")
+  tab.set_frame_rate(4)
+  tab
+}
+
+pub const storage_key = "the-lane-is-changing"
+
+pub fn open_saved(saved: SavedGame, best_score: Int? = none) -> BrowserTab {
+  tab = open_blank_tab()
+  tab.store(:local, storage_key, json.encode(Memory { game: saved, best_score }))
+  tab.visit("/")
   tab.set_frame_rate(4)
   tab
 }

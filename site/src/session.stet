@@ -1,9 +1,12 @@
 // The game that's on the page, and the order in which things happen in it.
+import ./memory
 import ./playback { Playback, Stretch }
 import ./rules/aim
 import ./rules/ball { Run }
 import ./rules/game { Bowler, Game }
+import ./rules/pattern { Pattern }
 import ./rules/rival { Rival }
+import ./rules/saved { SavedGame }
 import ./rules/shot { Shot }
 import ./rules/vector { Vector }
 
@@ -11,8 +14,8 @@ import ./rules/vector { Vector }
 const linger_seconds = 1.0
 
 // The game as far as the player has seen it. A ball joins it once its pins have stopped.
-pub var game = Game(:house, u32(Random.below(1 << 32)))
-pub var rival = Rival.rex
+pub var game = memory.game?.replayed() else new_game(:house)
+pub var rival = memory.game?.rival else Rival.rex
 
 // The ball that's being shown, and how far it has got.
 pub var playing: Playback? = none
@@ -25,7 +28,7 @@ var is_skipping = false
 
 // The player has one line for a full rack and another for spares, so that picking off a spare
 // doesn't lose the line that they're trying to keep.
-var strike_line = @game.pattern.tip
+var strike_line = last_strike_line(@game)
 var spare_line = shot.straight_ball
 
 pub live is_spare = 0 < @game.side(:you).standing.size < 10
@@ -39,6 +42,31 @@ pub live fresh_oil = Frozen.of(@pattern.fresh())
 
 // Where the player's line would go if nobody had bowled yet.
 pub live guide = Run.of(@line, @fresh_oil)
+
+fn new_game(oiled: Pattern) -> Game { Game(oiled, u32(Random.below(1 << 32))) }
+
+fn last_strike_line(resumed: Game) -> Shot {
+  resumed.deliveries[resumed.latest_strike_ball(:you) else return resumed.pattern.tip].shot
+}
+
+pub fn start(chosen_pattern: Pattern, chosen_rival: Rival) {
+  take_turns.stop()
+  (@game, @rival) = (new_game(chosen_pattern), chosen_rival)
+  (@playing, @lingering_zoom) = (none, 0.0)
+  (@strike_line, @spare_line) = (chosen_pattern.tip, shot.straight_ball)
+  memory.keep_game(SavedGame.of(@game, @rival))
+}
+
+// The page may have been closed in the middle of the rival's turn.
+task resume {
+  if @game.turn() == Bowler.rival { take_turns(none) }
+}
+
+task keep_score {
+  run while @game.side(:you).card.is_full()
+
+  memory.keep_score(@game.side(:you).card.total())
+}
 
 pub fn set_line(shot: Shot) {
   if not @can_bowl { return }
@@ -59,11 +87,12 @@ pub fn name_of(bowler: Bowler) -> Text {
   if bowler == :you { "You" } else { @rival.label }
 }
 
-action take_turns(shot: Shot) {
+// Plays the player's shot, if there is one, and then any balls that are the rival's.
+action take_turns(yours: Shot?) {
   skip if running
 
   @is_skipping = false
-  await deliver(shot)
+  if yours is some(shot) { await deliver(shot) }
   while @game.turn() == Bowler.rival {
     await pull_back()
     await deliver(@rival.next_shot(@game))
@@ -75,6 +104,10 @@ action take_turns(shot: Shot) {
 fn deliver(shot: Shot) {
   var next = @game
   film = next.bowl(shot)
+
+  // It's saved before it's shown, so that a reload can't take back a bad ball.
+  memory.keep_game(SavedGame.of(next, @rival))
+
   number = @game.deliveries.size
   delivery = next.deliveries[number]
   guide_line = if delivery.bowler == :you { playback.line_of(@guide) } else { [] }

@@ -14,6 +14,14 @@ pub table Pattern | label: Str | feet: Int | middle: Int | edge: Int | tip: Shot
 
 pub Pattern is Json
 
+pub fn Pattern.character(self) -> Str {
+  match self {
+    :house => "Thick in the middle and thin outside."
+    :short => "A heavy coat that's slow to wear."
+    :long => "A thin coat that changes quickly."
+  }
+}
+
 pub fn Pattern.fresh(self) -> Oil { Oil.laid((foot, board) => @coat(foot, board)) }
 
 fn Pattern.coat(self, foot: Foot, board: Board) -> Coat {

@@ -17,7 +17,7 @@ fn study(game: Game) -> List<Studied> {
   })
 }
 
-pub view Review() {
+pub view Review(on.again) {
   live balls = study(session.game)
   var layer = Layer.change
 
@@ -38,7 +38,7 @@ pub view Review() {
   }
 
   <section class="review" aria-label="Review">
-    <Summary/>
+    <Summary on.again={on.again()}/>
     <tabs.Tabs
       id="frames"
       class="frames"
@@ -84,7 +84,7 @@ pub view Review() {
   </section>
 }
 
-view Summary() {
+view Summary(on.again) {
   live yours = session.game.side(:you).card.total()
   live rivals = session.game.side(:rival).card.total()
 
@@ -94,6 +94,7 @@ view Summary() {
       "{session.game.deliveries.size} balls carried off {drift.percent_gone(session.game)}% of the oil. "
       "Here is the lane that you couldn't see."
     </p>
+    <button class="primary" on.click={on.again()}>"Play again"</button>
   </header>
 }
 

@@ -1,0 +1,18 @@
+// What the browser keeps between visits.
+import json { Json }
+import storage
+import ./rules/saved { SavedGame }
+
+pub data Memory { game: SavedGame? = none, best_score: Int? = none }
+pub Memory is Json
+
+live slot = storage.slot("the-lane-is-changing", Memory {})
+
+pub live game = @slot.value.game
+pub live best_score = @slot.value.best_score
+
+pub fn keep_game(saved: SavedGame) { @slot.change(it => it.game = copy saved) }
+
+pub fn keep_score(score: Int) {
+  @slot.change(it => it.best_score = max(score, it.best_score else 0))
+}
