@@ -1,8 +1,10 @@
 import icons { Icon }
+import ./keys
 import ./memory
 import ./session
 import ./views/coach { Coach }
 import ./views/controls { Controls }
+import ./views/help { Help }
 import ./views/new_game { NewGame }
 import ./views/review { Review }
 import ./views/scoreboard { Scoreboard }
@@ -10,13 +12,27 @@ import ./views/stage { Stage }
 
 view Page() {
   var is_choosing = false
+  var is_helping = false
 
-  <main class="alley dark">
+  // The focus would go back to the button that opened the dialog, and Space would open it again.
+  action close_dialogs() {
+    restart if running
+
+    (@is_choosing, @is_helping) = (false, false)
+    await next_draw()
+    if session.can_bowl { Window.focus("bowl") }
+  }
+
+  <main class="alley dark" on.keydown={keys.press(event)}>
     <header>
       <h1>"The Lane Is " <em>"Changing"</em></h1>
       if memory.best_score is some(best) {
         <span class="best muted wide-only">"Your best: {best}"</span>
       }
+      <button class="ghost small" aria-label="How to play" on.click={@is_helping = true}>
+        <Icon name={icons.circle_help}/>
+        <span class="wide-only">"How to play"</span>
+      </button>
       <button class="ghost small" aria-label="New game" on.click={@is_choosing = true}>
         <Icon name={icons.rotate_ccw}/>
         <span class="wide-only">"New game"</span>
@@ -34,6 +50,7 @@ view Page() {
         </aside>
       </div>
     }
-    if @is_choosing { <NewGame on.close={@is_choosing = false}/> }
+    if @is_choosing { <NewGame on.close={close_dialogs()}/> }
+    if @is_helping { <Help on.close={close_dialogs()}/> }
   </main>
 }

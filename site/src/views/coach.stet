@@ -9,7 +9,7 @@ pub view Coach() {
     if session.game.latest_strike_ball(:you) is some(number) {
       <LastBall delivery={session.game.deliveries[number]} drift={Drift.of(session.game, number)}/>
     } else {
-      <h2>"This line finds the pocket. For now."</h2>
+      <h2>"The opening line works. For now."</h2>
       <p>
         "Every ball moves the lane's invisible oil. The dots show where a shot would go on "
         <em>"fresh"</em>

@@ -7,7 +7,7 @@ fn coach(tab: BrowserTab) -> List<Text> { tab.texts(css(".coach > *")) }
 
 test "the coach reports on the last strike ball, and not on a spare" {
   tab = open_alley()
-  expect coach(tab)[0] == "This line finds the pocket. For now."
+  expect coach(tab)[0] == "The opening line works. For now."
   set_shot(tab, 1, 0, 12, 0)
   bowl(tab)
   bowl_gutter_ball(tab)

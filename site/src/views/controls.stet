@@ -22,6 +22,7 @@ pub view Controls() {
     <Slider
       label="Board"
       reading="{@shown.board}"
+      id="board"
       dir="rtl"
       range={(1, lane.boards, 1)}
       amount={@shown.board}
@@ -48,7 +49,12 @@ pub view Controls() {
       amount={@shown.spin}
       on.move={set_line(session.line.nudged(spin: value))}
     />
-    <button class="primary bowl" disabled={not session.can_bowl} on.click={session.bowl()}>
+    <button
+      id="bowl"
+      class="primary bowl"
+      disabled={not session.can_bowl}
+      on.click={session.bowl()}
+    >
       "Bowl"
     </button>
   </section>

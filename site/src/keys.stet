@@ -1,0 +1,45 @@
+// Playing from the keyboard.
+import browser
+import widgets/shortcuts { Command }
+import ./rules/shot { angle_step, spin_step }
+import ./session
+
+pub type Move = board(Int) | angle(Int) | speed(Int) | spin(Int) | bowl | skip
+
+pub const commands: List<Command<Move>> = [
+  Command { id: :board(1), label: "Move left", keys: "left" },
+  Command { id: :board(-1), label: "Move right", keys: "right" },
+  Command { id: :angle(-angle_step), label: "Aim left", keys: "a" },
+  Command { id: :angle(angle_step), label: "Aim right", keys: "d" },
+  Command { id: :speed(1), label: "Faster", keys: "w" },
+  Command { id: :speed(-1), label: "Slower", keys: "s" },
+  Command { id: :spin(-spin_step), label: "Spin left", keys: "q" },
+  Command { id: :spin(spin_step), label: "Spin right", keys: "e" },
+  Command { id: :bowl, label: "Bowl", keys: "space" },
+  Command { id: :skip, label: "Skip ahead", keys: "escape" },
+]
+
+var listener = shortcuts.Listener()
+
+pub fn press(event: KeyEvent) {
+  if session.is_over or is_for_focused_control(event) { return }
+  match @listener.press(event, commands) else return {
+    :board(amount) => session.set_line(session.line.nudged(board: amount))
+    :angle(amount) => session.set_line(session.line.nudged(angle: amount))
+    :speed(amount) => session.set_line(session.line.nudged(speed: amount))
+    :spin(amount) => session.set_line(session.line.nudged(spin: amount))
+    :bowl => if not event.repeat { session.bowl() }
+    :skip => session.skip()
+  }
+}
+
+// A slider keeps its arrow keys, and a button keeps Space. The board's slider runs backward, so its
+// arrows are handled here, where left is sure to mean left.
+fn is_for_focused_control(event: KeyEvent) -> Bool {
+  focused = document.active_element else return false
+  match focused.tag_name {
+    "INPUT" => event.key.starts_with("Arrow") and focused.id != "board"
+    "BUTTON" => event.key == " "
+    else => false
+  }
+}

@@ -1,0 +1,45 @@
+import test_tabs { becomes_true, wait }
+import ./helpers { marks, open_alley, readings }
+
+with test_tabs
+
+test "each key moves its own part of the shot, the way that the help says" {
+  tab = open_alley()
+  for key in ["left", "a", "w", "q"] { tab.press(key) }
+  expect readings(tab) == ["21", "2.18° right", "18 mph", "350 rpm left"]
+  for key in ["right", "d", "s", "e", "right", "d", "s", "e"] { tab.press(key) }
+  expect readings(tab) == ["19", "2.22° right", "16 mph", "300 rpm left"]
+}
+
+test "a slider keeps its arrow keys, and the board's runs the same way as the lane" {
+  tab = open_alley()
+  tab.press_in("Speed", "right")
+  expect readings(tab)[..3] == ["20", "2.20° right", "18 mph"]
+  tab.press_in("Board", "left")
+  expect tab.value("Board") == "21"
+}
+
+test "Space bowls just one ball, however it's pressed, and keys do nothing while that rolls" {
+  tab = open_alley()
+  tab.key_down("space")
+  tab.key_repeat("space")
+  tab.press("left")
+  tab.press("escape")
+  expect becomes_true(2s, () => tab.is_enabled("Bowl"))
+  tab.key_repeat("space")
+  tab.key_up("space")
+  wait(1s)
+  expect marks(tab, "you")[..2] == ["X", ""]
+  expect tab.is_enabled("Bowl") and tab.value("Board") == "20"
+}
+
+test "the help takes the keys while it's open, and Space bowls once it has closed" {
+  tab = open_alley()
+  tab.press_in("How to play", "space")
+  expect tab.is_visible("Aim left")
+  tab.press("left")
+  tab.click("Got it")
+  expect tab.value("Board") == "20" and tab.is_enabled("Bowl")
+  tab.press("space")
+  expect tab.is_disabled("Bowl")
+}

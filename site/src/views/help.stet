@@ -1,0 +1,27 @@
+import widgets/dialog
+import widgets/shortcuts
+import /site/src/keys
+
+pub view Help(on.close) {
+  <dialog.Dialog aria-label="How to play" on.close={on.close()}>
+    <div class="help">
+      <h2 tabindex="-1" autofocus>"How to play"</h2>
+      <p>
+        "A spinning ball skids on oil, and hooks once the boards are dry. To strike, hook it into the "
+        <b>"pocket"</b>
+        ", just beside the head pin. A ball with no spin goes straight, which suits a spare."
+      </p>
+      <p>
+        "Every ball, yours or your rival's, lifts oil from its track and smears some farther down. "
+        "The dots show where your shot would go on " <b>"fresh oil"</b> ", so they grow less true "
+        "as the game goes on. Allow for the drift, or move to boards that nobody has used."
+      </p>
+      <p>
+        "Your hand never slips: the ball leaves just as you set it. Drag the ball to choose a board, "
+        "and drag down the lane to aim, or use the sliders or these keys."
+      </p>
+      <shortcuts.Sheet commands={keys.commands}/>
+      <button class="primary" on.click={on.close()}>"Got it"</button>
+    </div>
+  </dialog.Dialog>
+}
