@@ -29,6 +29,13 @@ view Page() {
       if memory.best_score is some(best) {
         <span class="best muted wide-only">"Your best: {best}"</span>
       }
+      <button
+        class="ghost small"
+        aria-label={if memory.is_muted { "Unmute" } else { "Mute" }}
+        on.click={memory.set_muted(not memory.is_muted)}
+      >
+        <Icon name={if memory.is_muted { icons.volume_x } else { icons.volume_2 }}/>
+      </button>
       <button class="ghost small" aria-label="How to play" on.click={@is_helping = true}>
         <Icon name={icons.circle_help}/>
         <span class="wide-only">"How to play"</span>

@@ -35,3 +35,11 @@ test "a ball waits while the tab is hidden" {
   wait(500ms)
   expect tab.is_visible("Your ball") and tab.count(css(".callout p")) == 0
 }
+
+test "muting is remembered" {
+  tab = open_alley()
+  tab.click("Mute")
+  tab.reload()
+  tab.click("Unmute")
+  expect tab.is_visible("Mute")
+}

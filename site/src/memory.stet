@@ -3,13 +3,16 @@ import json { Json }
 import storage
 import ./rules/saved { SavedGame }
 
-pub data Memory { game: SavedGame? = none, best_score: Int? = none }
+pub data Memory { game: SavedGame? = none, best_score: Int? = none, is_muted: Bool = false }
 pub Memory is Json
 
 live slot = storage.slot("the-lane-is-changing", Memory {})
 
 pub live game = @slot.value.game
 pub live best_score = @slot.value.best_score
+pub live is_muted = @slot.value.is_muted
+
+pub fn set_muted(muted: Bool) { @slot.change(it => it.is_muted = muted) }
 
 pub fn keep_game(saved: SavedGame) { @slot.change(it => it.game = copy saved) }
 

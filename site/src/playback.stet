@@ -65,6 +65,23 @@ pub fn Playback.scene_at(self, tick: Int) -> Scene {
   }
 }
 
+// How loud each sound is, from 0 to 1.
+pub data Noises { rumble: F64, clatter: F64 }
+
+// A rumble starts this many ticks after the last, however often the screen is drawn.
+const rumble_ticks = 10
+
+// The sounds that start as the film moves on from one tick to another.
+pub fn Playback.noises(self, from: Int, to: Int) -> Noises {
+  is_rumbling = from < @arrival() and from / rumble_ticks < to / rumble_ticks
+  var blows = 0.0
+  for tick in max(from, @arrival())..to { blows += @deck_at(tick + 1).clatter }
+  Noises {
+    rumble: if is_rumbling { 1.0 - 0.5 * F64(from) / F64(@arrival()) } else { 0.0 },
+    clatter: min((blows / 1200.0).sqrt(), 1.0),
+  }
+}
+
 // A run as a line on the lane, up to the head pin.
 pub fn line_of(run: Run) -> List<Vector> {
   run.balls[..run.tick_at(deck.arrival_y)].map(it => it.position)

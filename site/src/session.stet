@@ -9,6 +9,7 @@ import ./rules/rival { Rival }
 import ./rules/saved { SavedGame }
 import ./rules/shot { Shot }
 import ./rules/vector { Vector }
+import ./sound
 
 // How long the fallen pins stay in view.
 const linger_seconds = 1.0
@@ -77,7 +78,9 @@ pub fn set_line(shot: Shot) {
 pub fn aim_at(place: Vector) { set_line(aim.through(place, @line, @fresh_oil)) }
 
 pub fn bowl() {
-  if @can_bowl { take_turns(@line) }
+  if not @can_bowl { return }
+  sound.wake()
+  take_turns(@line)
 }
 
 // Jumps to the player's next ball.
@@ -113,23 +116,24 @@ fn deliver(shot: Shot) {
   guide_line = if delivery.bowler == :you { playback.line_of(@guide) } else { [] }
   shown = Playback { number, delivery, film, guide: guide_line }
   (@playing, @tick) = (shown, 0)
-  for Stretch { from, to, pace } in shown.stretches() {
-    await animate(
-      F64(to - from) * ball.tick / pace,
-      share => @tick = from + part_of(to - from, share),
-    )
-  }
-
+  for stretch in shown.stretches() { await show_stretch(shown, stretch) }
   @game = next
   await animate(linger_seconds, _ => {})
   @playing = none
 }
 
+fn show_stretch(shown: Playback, stretch: Stretch) {
+  ticks = F64(stretch.to - stretch.from)
+  await animate(ticks * ball.tick / stretch.pace, share => {
+    next = stretch.from + (ticks * share).round().to_int_clamped()
+    if not @is_skipping { sound.play(shown.noises(@tick, next)) }
+    @tick = next
+  })
+}
+
 fn pull_back() {
   await animate(0.55, share => @lingering_zoom = playback.ease(1.0 - share))
 }
-
-fn part_of(whole: Int, share: F64) -> Int { (F64(whole) * share).round().to_int_clamped(0, whole) }
 
 // Calls `show` on each frame with the share of `seconds` that has passed, from 0 to 1.
 fn animate(seconds: F64, show: fn(F64)) {

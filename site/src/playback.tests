@@ -1,0 +1,32 @@
+import ./rules/game { Game }
+import ./rules/pattern { Pattern }
+import ./rules/shot { Shot }
+
+fn first_ball(shot: Shot) -> Playback {
+  var game = Game(:house, 1)
+  film = game.bowl(shot)
+  Playback { number: 0, delivery: game.deliveries[0], film, guide: [] }
+}
+
+test "the film runs without a gap, and ends on the pins that were scored" (shot: Shot) {
+  shown = first_ball(shot)
+  var tick = 0
+  for stretch in shown.stretches() {
+    expect stretch.from == tick and stretch.to >= tick
+    tick = stretch.to
+  }
+
+  expect shown.scene_at(0).pins == shown.delivery.rack
+  upright = shown.scene_at(tick).pins.filter(it => it.tilt == 0.0)
+  expect upright.map(it => it.number) == shown.delivery.left
+}
+
+test "a ball rumbles down the lane, and only the pins that it hits clatter" {
+  strike = first_ball(Pattern.house.tip)
+  on_the_way = strike.noises(0, strike.arrival())
+  expect on_the_way.rumble > 0.0 and on_the_way.clatter == 0.0
+  expect strike.noises(strike.arrival(), strike.end()) == Noises { rumble: 0.0, clatter: 1.0 }
+
+  miss = first_ball(Shot { board: 1, angle: 400, speed: 22, spin: 0 })
+  expect miss.noises(0, miss.end()).clatter == 0.0
+}
