@@ -1,5 +1,7 @@
 import test_tabs { becomes_true, css, wait }
-import ./helpers { bowl, open_alley, readings, set_shot }
+import ./helpers { bowl, open_alley, open_saved, readings, set_shot }
+import ./rules/saved { SavedGame }
+import ./rules/shot
 
 with test_tabs
 
@@ -42,4 +44,18 @@ test "muting is remembered" {
   tab.reload()
   tab.click("Unmute")
   expect tab.is_visible("Mute")
+}
+
+test "the game and its review fit a small phone" {
+  shots = List.filled(each(0, 42), shot.straight_ball)
+  tab = open_saved(SavedGame { pattern: :house, rival: :vera, seed: 1, shots })
+  tab.resize(340, 700)
+  expect not tab.overflows_horizontally(css("html"))
+  expect not tab.overflows_horizontally(css(".scoreboard td"))
+}
+
+test "pressing things at random breaks nothing" {
+  set_time_limit(120s)
+  shots = List.filled(each(0, 42), shot.straight_ball)
+  open_saved(SavedGame { pattern: :long, rival: :vera, seed: 1, shots }).run_random_steps(40)
 }

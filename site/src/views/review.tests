@@ -1,6 +1,9 @@
 import test_tabs { BrowserTab, css, wait }
 import /site/src/draw/oil_map { Plot }
-import /site/src/helpers { bowl, marks, open_alley, set_shot }
+import /site/src/helpers { bowl, marks, open_alley, open_saved, set_shot }
+import /site/src/rules/ball { Run }
+import /site/src/rules/pattern { Pattern }
+import /site/src/rules/saved { SavedGame }
 import /site/src/rules/lane
 import /site/src/rules/vector { Vector }
 
@@ -53,4 +56,48 @@ test "a whole game ends with a map of each frame's oil" {
   wait(300ms)
   expect color_on_map(tab, 35.0, 20.5).b > color_on_map(tab, 37.0, 20.5).b + 20
   expect color_on_map(tab, 35.0, 50.5).b < 70
+}
+
+// Both bowlers stay on the tip all game, so it drifts a long way.
+const stubborn = SavedGame {
+  pattern: :house,
+  rival: :vera,
+  seed: 2,
+  shots: List.filled(42, Pattern.house.tip),
+}
+
+test "each frame lists its balls, and draws and explains the one that's chosen" {
+  (tab, game) = (open_saved(stubborn), stubborn.replayed())
+  choose_frame(tab, 5)
+  in_frame = game.deliveries.filter(it => it.frame == 4)
+  expect tab.texts(css(".balls .who")).map(name => name == "Vera")
+    == in_frame.map(it => it.bowler == :rival)
+
+  tab.click(css(".balls li:last-child button"))
+  wait(300ms)
+  last = in_frame[in_frame.size - 1]
+  run = Run.of(last.shot, last.oil)
+  reached = run.entry_board() else panic("it's in the gutter")
+  expect tab.texts(css(".why p"))[1]
+    == "It reached board {reached.to_fixed(1)}, where fresh oil would have taken it to board 17.7."
+  expect tab.texts(css(".chosen small"))
+    == ["Drifted {(reached.round_to(1) - 17.7).to_fixed(1)} boards left"]
+
+  // The rival's pink line is where the ball went, and not where fresh oil would have taken it.
+  on_fresh = Run.of(last.shot, Pattern.house.fresh())
+  expect color_on_map(tab, lane.board_at(run.x_at(660.0)), 55.0).r > 200
+  expect color_on_map(tab, lane.board_at(on_fresh.x_at(660.0)) + 1.0, 55.0).r < 120
+}
+
+test "the review opens on the player's worst drift, and says how much oil has gone" {
+  (tab, game) = (open_saved(stubborn), stubborn.replayed())
+  expect tab.texts(css("[role=tab]"))[0] == "Frame 1 held"
+  expect tab.texts(css("[aria-selected=true] b")) == ["Frame 10"]
+  expect tab.texts(css(".chosen .who")) == ["You"]
+
+  left = F64(game.oil.total()) / F64(Pattern.house.fresh().total())
+  expect tab.has_text(
+    css(".review header"),
+    "{game.deliveries.size} balls carried off {(100.0 - 100.0 * left).to_fixed(0)}% of",
+  )
 }

@@ -1,5 +1,9 @@
 import test_tabs { becomes_true, css, wait }
-import /site/src/helpers { bowl, bowl_gutter_ball, marks, open_alley, running_totals, set_shot }
+import /site/src/helpers {
+  bowl, bowl_gutter_ball, marks, open_alley, open_saved, running_totals, set_shot,
+}
+import /site/src/rules/saved { SavedGame }
+import /site/src/rules/shot { Shot }
 
 with test_tabs
 
@@ -24,4 +28,24 @@ test "the card doesn't give a ball away before its pins have fallen" {
   wait(2s)
   expect marks(tab, "you")[0] == ""
   expect becomes_true(5s, () => marks(tab, "you")[0] == "X")
+}
+
+test "a strike in the tenth earns two more balls, and then the rival finishes" {
+  gutter_ball = Shot { board: 1, angle: 400, speed: 22, spin: 0 }
+  tab = open_saved(SavedGame {
+    pattern: :house,
+    rival: :rex,
+    seed: 1,
+    shots: List.filled(36, gutter_ball),
+  })
+
+  set_shot(tab, 20, 220, 17, -325)
+  bowl(tab)
+  expect marks(tab, "you")[9] == "X" and marks(tab, "rival")[9] == ""
+  set_shot(tab, 1, 0, 12, 0)
+  bowl(tab)
+  expect running_totals(tab, "you").size == 9 and marks(tab, "rival")[9] == ""
+  bowl_gutter_ball(tab)
+  expect marks(tab, "you")[9] == "X1–" and running_totals(tab, "you")[9] == 11
+  expect running_totals(tab, "rival").size == 10 and tab.is_visible("Play again")
 }

@@ -1,0 +1,57 @@
+import test_tabs { BrowserTab, TestColor, css, wait }
+import /site/src/draw/camera { Camera }
+import /site/src/helpers { bowl, open_alley, open_saved, set_shot }
+import /site/src/rules/pin
+import /site/src/rules/saved { SavedGame }
+import /site/src/rules/shot { Shot }
+import /site/src/rules/vector { Vector }
+
+with test_tabs
+
+fn color_of(tab: BrowserTab, place: Vector, z: F64 = 0.0) -> TestColor {
+  box = tab.bounding_box(css("#lane"))
+  point = Camera(box.width, box.height, 0.0).see(place, z: z)
+  tab.color_at(css("#lane"), point.x, point.y)
+}
+
+fn shows_pin(tab: BrowserTab, number: pin.Number) -> Bool {
+  color_of(tab, pin.spot(number), z: 5.0).g > 150
+}
+
+fn shows_ball(tab: BrowserTab, x: F64) -> Bool {
+  color = color_of(tab, Vector { x }, z: 2.0)
+  color.b > color.r + 30
+}
+
+// Whether any of the guide's dark dots lie along a few inches of a board.
+fn shows_guide(tab: BrowserTab, x: F64) -> Bool {
+  List
+    .filled_by(12, step => color_of(tab, Vector { x, y: 300.0 + F64(step) * 2.0 }))
+    .any(color => color.b > color.r)
+}
+
+test "the lane shows the ball on its board, the guide ahead of it and the pins that stand" {
+  tab = open_alley()
+  expect shows_ball(tab, 0.0) and shows_pin(tab, 7) and shows_pin(tab, 10)
+  set_shot(tab, 1, 0, 12, 0)
+  expect shows_ball(tab, 20.2) and not shows_ball(tab, 0.0)
+  expect shows_guide(tab, 20.2) and not shows_guide(tab, 0.0)
+  bowl(tab)
+  wait(300ms)
+  expect shows_pin(tab, 7) and not shows_pin(tab, 10)
+}
+
+test "during a game, neither the lane nor the guide gives the oil away" {
+  hook = Shot { board: 12, angle: 200, speed: 17, spin: -150 }
+  start = SavedGame { pattern: :house, rival: :rex, seed: 3 }
+  fresh = open_saved(start)
+  set_shot(fresh, 12, 200, 17, -150)
+  worn = open_saved(SavedGame { ..start, shots: List.filled(24, hook) })
+  expect worn.is_visible("Your strike line")
+  expect worn.texts(css("figcaption")) == fresh.texts(css("figcaption"))
+  for y in [60.0, 250.0, 400.0] {
+    for x in [6.0, 12.0, 16.0] {
+      expect color_of(worn, Vector { x, y }) == color_of(fresh, Vector { x, y })
+    }
+  }
+}
