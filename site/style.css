@@ -58,10 +58,13 @@ h1 em {
   gap: 0.7rem;
 }
 
+/* The lane is as tall as the window allows, and the column beside it scrolls if it has to. */
 .play > aside {
   display: flex;
   flex-direction: column;
   gap: 0.7rem;
+  overflow-y: auto;
+  contain: size;
 }
 
 @media (max-width: 760px) {
@@ -69,9 +72,23 @@ h1 em {
     gap: 0.5rem;
     padding: 0.4rem 0.5rem 0.5rem;
   }
+}
 
+@media (max-width: 1000px) and (orientation: portrait) {
   .play {
     grid-template: max(17rem, 100dvh - 25rem) auto / minmax(0, 1fr);
     gap: 0.5rem;
   }
+
+  .play > aside { contain: none }
+}
+
+/* On a phone that's held sideways, the lane fills the screen and the scores go below it. */
+@media (max-height: 500px) and (orientation: landscape) {
+  .play {
+    flex: none;
+    height: calc(100dvh - 4rem);
+  }
+
+  .alley:has(.play) > .scoreboard { order: 1 }
 }

@@ -54,6 +54,17 @@ test "the game and its review fit a small phone" {
   expect not tab.overflows_horizontally(css(".scoreboard td"))
 }
 
+test "the whole lane and the Bowl button are in view on a screen of any shape" {
+  (width, height) = each((1366, 640), (844, 390), (820, 1180), (375, 667))
+  tab = open_alley()
+  tab.resize(width, height)
+  for box in [tab.bounding_box(css("#lane")), tab.bounding_box("Bowl")] {
+    expect box.y + box.height <= F64(height)
+  }
+
+  expect tab.bounding_box(css("#lane")).height > 250.0
+}
+
 test "pressing things at random breaks nothing" {
   set_time_limit(120s)
   shots = List.filled(each(0, 42), shot.straight_ball)

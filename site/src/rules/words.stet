@@ -88,7 +88,7 @@ pub fn explanation(drift: Drift, delivery: Delivery, rival: Str) -> List<Text> {
 }
 
 fn drying(drift: Drift, rival: Str) -> Text {
-  if drift.percent_dried == 0 { return "Its track still had all its oil." }
+  if drift.percent_dried == 0 { return "Its track was as good as fresh." }
   blame = match drift.percent_by_rival {
     0 => "all of it to your balls"
     100 => "all of it to {rival}'s balls"

@@ -40,7 +40,7 @@ test "each cause of a drift gets its own sentence" {
 test "a ball on fresh oil has nothing to explain" {
   (delivery, drift) = opener()
   expect verdict(drift) == "Held its line"
-  expect explanation(drift, delivery, "Rex") == ["Its track still had all its oil."]
+  expect explanation(drift, delivery, "Rex") == ["Its track was as good as fresh."]
 }
 
 test "the result on fresh oil is told apart from what happened" {

@@ -37,7 +37,7 @@ h2 {
   letter-spacing: 0.04em;
 }
 
-@media (max-width: 760px) {
+@media (max-height: 720px), (max-width: 1000px) and (orientation: portrait) {
   .controls {
     grid-template-columns: 1fr 1fr;
     gap: 0.4rem 1rem;

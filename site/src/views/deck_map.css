@@ -1,7 +1,7 @@
 figure {
   position: absolute;
   inset: auto auto 0.75rem 0.75rem;
-  width: 9.5rem;
+  width: clamp(5.5rem, 28cqh, 10.5rem);
   margin: 0;
   padding: 0.4rem;
   border: 1px solid var(--border);
@@ -42,6 +42,7 @@ text {
 }
 
 figcaption {
+  margin-top: 0.2rem;
   color: var(--muted-foreground);
   font-size: 0.75rem;
   line-height: 1.3;
