@@ -66,6 +66,11 @@ pub fn Card.record(edit self, pins: Pinfall) {
   require not @is_full() and pins <= @standing()
   claim @balls == old @balls + [pins]
 
+  // Points that have been written down never change.
+  claim every frame in 0..frame_count {
+    if (old self).points(frame) is some(points) { @points(frame) == points }
+  }
+
   ends_frame = pins == @standing() or @starts[@frame()] < @balls.size
   @balls.push(pins)
   if ends_frame and @starts.size < frame_count { @starts.push(@balls.size) }
