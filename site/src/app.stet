@@ -24,27 +24,7 @@ view Page() {
   }
 
   <main class="alley dark" on.keydown={keys.press(event)}>
-    <header>
-      <h1>"The Lane Is " <em>"Changing"</em></h1>
-      if memory.best_score is some(best) {
-        <span class="best muted wide-only">"Your best: {best}"</span>
-      }
-      <button
-        class="ghost small"
-        aria-label={if memory.is_muted { "Unmute" } else { "Mute" }}
-        on.click={memory.set_muted(not memory.is_muted)}
-      >
-        <Icon name={if memory.is_muted { icons.volume_x } else { icons.volume_2 }}/>
-      </button>
-      <button class="ghost small" aria-label="How to play" on.click={@is_helping = true}>
-        <Icon name={icons.circle_help}/>
-        <span class="wide-only">"How to play"</span>
-      </button>
-      <button class="ghost small" aria-label="New game" on.click={@is_choosing = true}>
-        <Icon name={icons.rotate_ccw}/>
-        <span class="wide-only">"New game"</span>
-      </button>
-    </header>
+    <Header on.help={@is_helping = true} on.new_game={@is_choosing = true}/>
     <Scoreboard/>
     if session.is_over {
       <Review on.again={@is_choosing = true}/>
@@ -60,4 +40,28 @@ view Page() {
     if @is_choosing { <NewGame on.close={close_dialogs()}/> }
     if @is_helping { <Help on.close={close_dialogs()}/> }
   </main>
+}
+
+view Header(on.help, on.new_game) {
+  <header>
+    <h1>"The Lane Is " <em>"Changing"</em></h1>
+    if memory.best_score is some(best) {
+      <span class="best muted wide-only">"Your best: {best}"</span>
+    }
+    <button
+      class="ghost small"
+      aria-label={if memory.is_muted { "Unmute" } else { "Mute" }}
+      on.click={memory.set_muted(not memory.is_muted)}
+    >
+      <Icon name={if memory.is_muted { icons.volume_x } else { icons.volume_2 }}/>
+    </button>
+    <button class="ghost small" aria-label="How to play" on.click={on.help()}>
+      <Icon name={icons.circle_help}/>
+      <span class="wide-only">"How to play"</span>
+    </button>
+    <button class="ghost small" aria-label="New game" on.click={on.new_game()}>
+      <Icon name={icons.rotate_ccw}/>
+      <span class="wide-only">"New game"</span>
+    </button>
+  </header>
 }

@@ -1,7 +1,7 @@
 // The four things that the player chooses, and the button that lets the ball go.
 import /site/src/rules/game { Bowler }
 import /site/src/rules/lane
-import /site/src/rules/shot
+import /site/src/rules/shot { Shot }
 import /site/src/rules/words
 import /site/src/session { set_line }
 
@@ -26,28 +26,28 @@ pub view Controls() {
       dir="rtl"
       range={(1, lane.boards, 1)}
       amount={@shown.board}
-      on.move={set_line(session.line.nudged(board: value))}
+      on.move={set_line(Shot { ..session.line, board: value })}
     />
     <Slider
       label="Angle"
       reading={words.angle(@shown.angle)}
       range={(-shot.widest_angle, shot.widest_angle, shot.angle_step)}
       amount={@shown.angle}
-      on.move={set_line(session.line.nudged(angle: value))}
+      on.move={set_line(Shot { ..session.line, angle: value })}
     />
     <Slider
       label="Speed"
       reading="{@shown.speed} mph"
       range={(shot.slowest, shot.fastest, 1)}
       amount={@shown.speed}
-      on.move={set_line(session.line.nudged(speed: value))}
+      on.move={set_line(Shot { ..session.line, speed: value })}
     />
     <Slider
       label="Spin"
       reading={words.spin(@shown.spin)}
       range={(-shot.most_spin, shot.most_spin, shot.spin_step)}
       amount={@shown.spin}
-      on.move={set_line(session.line.nudged(spin: value))}
+      on.move={set_line(Shot { ..session.line, spin: value })}
     />
     <button
       id="bowl"
@@ -60,7 +60,7 @@ pub view Controls() {
   </section>
 }
 
-// `range` has the least, the most and the step. `on.move` is told how far the slider has moved.
+// `range` has the least, the most and the step.
 view Slider(label: Str, reading: Str, range: (Int, Int, Int), amount: Int, on.move: Int, ...input) {
   <div class="slider">
     <span aria-hidden="true">{label}</span>
@@ -74,7 +74,7 @@ view Slider(label: Str, reading: Str, range: (Int, Int, Int), amount: Int, on.mo
       step={range.2}
       value={amount}
       disabled={not session.can_bowl}
-      on.input={on.move(value - amount)}
+      on.input={on.move(value)}
       ...
     />
   </div>
