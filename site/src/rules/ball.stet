@@ -39,7 +39,6 @@ pub proof fn more_oil_never_grips_more(less: Int, more: Int) {
 
   spec wetter = full_coat - more.clamp(0, full_coat)
   spec drier = full_coat - less.clamp(0, full_coat)
-  prove wetter * wetter <= drier * drier
   prove wetter * wetter * wetter <= drier * drier * wetter <= drier * drier * drier
 }
 

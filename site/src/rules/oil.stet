@@ -62,20 +62,12 @@ pub fn Oil.wear(edit self, track: [Board]) -> Int {
   var on_ball = 0
   for foot, middle in track {
     invariant is_worn_to(foot * boards, old @squares, @squares, on_ball)
-    invariant every at in 0..@squares.size {
-      is_on_track(at, track) or @squares[at] == (old @squares)[at]
-    }
-
-    invariant on_ball > 0 or every passed in 0..foot { old @at(passed, track[passed]) == 0 }
 
     // Only what the ball brought to this foot can rub off here, so a smear lands farther down.
     var brought = on_ball
     spec arrived_with = on_ball
     for board in max(middle - track_reach, 1)..min(middle + track_reach, boards) + 1 {
       invariant is_worn_to(foot * boards + board - 1, old @squares, @squares, on_ball)
-      invariant every at in 0..@squares.size {
-        is_on_track(at, track) or @squares[at] == (old @squares)[at]
-      }
 
       invariant 0 <= brought <= on_ball and (arrived_with == 0 or brought > 0)
       invariant on_ball > 0 or board <= middle or old @at(foot, middle) == 0
