@@ -30,3 +30,11 @@ test "a ball rumbles down the lane, and only the pins that it hits clatter" {
   miss = first_ball(Shot { board: 1, angle: 400, speed: 22, spin: 0 })
   expect miss.noises(0, miss.end()).clatter == 0.0
 }
+
+test "the trail runs from the foul line to the ball" {
+  scene = first_ball(Shot { board: 20, angle: 0, speed: 18, spin: 0 }).scene_at(60)
+  expect scene.trail.size == 60 and scene.trail[0] == Vector {}
+
+  // Half a second at 18 mph is 158 inches, less a little for friction.
+  expect 153.0 < scene.trail[59].y < (scene.ball?.position.y else 0.0) < 158.4
+}

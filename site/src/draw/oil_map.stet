@@ -57,6 +57,12 @@ pub fn Plot.at(self, place: Vector) -> (F64, F64) {
   )
 }
 
+// The pins stand above the plot, with their rows spread out enough to tell apart.
+pub fn Plot.pin_at(self, number: pin.Number) -> (F64, F64) {
+  spot = pin.spot(number)
+  (@at(spot).0, @top - 11.0 - (spot.y - lane.head_pin_y) * 1.55)
+}
+
 pub data OilMap { delivery: Delivery, fresh: Frozen<Oil>, layer: Layer }
 
 pub fn OilMap.paint_thumbnail(self, surface: Surface) {
@@ -111,9 +117,9 @@ fn paint_labels(pen: CanvasRenderingContext2D, plot: Plot) {
 fn OilMap.paint_pins(self, pen: CanvasRenderingContext2D, plot: Plot) {
   pen.fill_style = "#fffdf6"
   for it in @delivery.rack {
-    spot = pin.spot(it.number)
+    (x, y) = plot.pin_at(it.number)
     pen.begin_path()
-    pen.arc(plot.at(spot).0, plot.top - 11.0 - (spot.y - lane.head_pin_y) * 1.55, 7, 0, tau)
+    pen.arc(x, y, 7, 0, tau)
     if @delivery.left.has(it.number) { pen.fill() } else { stroke(pen, "#6c73a3", 1.5, []) }
   }
 }

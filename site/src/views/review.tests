@@ -3,6 +3,7 @@ import /site/src/draw/oil_map { Plot }
 import /site/src/helpers { bowl, marks, open_alley, open_saved, set_shot }
 import /site/src/rules/ball { Run }
 import /site/src/rules/pattern { Pattern }
+import /site/src/rules/pin
 import /site/src/rules/saved { SavedGame }
 import /site/src/rules/lane
 import /site/src/rules/vector { Vector }
@@ -100,4 +101,38 @@ test "the review opens on the player's worst drift, and says how much oil has go
     css(".review header"),
     "{game.deliveries.size} balls carried off {(100.0 - 100.0 * left).to_fixed(0)}% of",
   )
+}
+
+test "the map shows the fresh-oil line in white dots, and the pins that stood as solid" {
+  (tab, game) = (open_saved(stubborn), stubborn.replayed())
+  choose_frame(tab, 5)
+  opener = game.deliveries.first_where(it => it.frame == 4) else panic("no fifth frame")
+  on_fresh = Run.of(opener.shot, Pattern.house.fresh())
+  expect List
+    .filled_by(8, step => 600.0 + F64(step) * 2.0)
+    .any(y => color_on_map(tab, lane.board_at(on_fresh.x_at(y)), y / 12.0).r > 200)
+
+  box = tab.bounding_box(css(map))
+  solid = pin.all.filter(number => {
+    (x, y) = Plot.within(box.width, box.height).pin_at(number)
+    tab.color_at(css(map), x, y).a > 0
+  })
+
+  expect solid == opener.left and 0 < solid.size < 10
+}
+
+test "each frame's tab has that frame's oil, and the drift of the player's first ball" {
+  tab = open_saved(stubborn)
+  choose_frame(tab, 5)
+  drifted = tab.texts(css(".chosen small"))[0].split(' ').list()[1]
+  expect tab.texts(css("[role=tab]"))[4] == "Frame 5 {drifted} left"
+
+  // Every ball has started from the middle board.
+  starts = [1, 3, 10].map(frame => {
+    thumbnail = css("[role=tab]:nth-of-type({frame}) canvas")
+    box = tab.bounding_box(thumbnail)
+    tab.color_at(thumbnail, box.width / 2.0, box.height - 2.0).r
+  })
+
+  expect 30 == starts[0] < starts[1] < starts[2]
 }

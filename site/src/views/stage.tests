@@ -1,4 +1,4 @@
-import test_tabs { BrowserTab, TestColor, css, wait }
+import test_tabs { BrowserTab, TestColor, becomes_true, css, wait }
 import /site/src/draw/camera { Camera }
 import /site/src/helpers { bowl, open_alley, open_saved, set_shot }
 import /site/src/rules/pin
@@ -54,4 +54,19 @@ test "during a game, neither the lane nor the guide gives the oil away" {
       expect color_of(worn, Vector { x, y }) == color_of(fresh, Vector { x, y })
     }
   }
+}
+
+test "a ball that strays on a worn lane is called out with its drift" {
+  hook = Shot { board: 12, angle: 200, speed: 17, spin: -150 }
+  tab = open_saved(SavedGame {
+    pattern: :house,
+    rival: :rex,
+    seed: 3,
+    shots: List.filled(24, hook),
+  })
+
+  tab.click("Bowl")
+  expect becomes_true(8s, () => tab.is_visible(css(".callout p")))
+  expect tab.texts(css(".callout .drift")) == tab.texts(css(".coach h2.drifted"))
+  expect tab.has_text(css(".callout"), "boards left")
 }
