@@ -42,8 +42,8 @@ test "each pattern's tip strikes on fresh oil, and slowly stops working" {
   expect game.deliveries[0].felled() == 10
   expect entries[0].is_near(17.7, 0.3) and entries[1].is_near(17.7, 0.8)
 
-  // By the tenth frame it has crossed the middle of the head pin.
-  expect entries[9] > 20.0
+  // By the tenth frame it's on the far side of the head pin.
+  expect entries[9] > 21.0
 }
 
 test "in any game the turns go frame by frame, and the cards add up to the pins" (

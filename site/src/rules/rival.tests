@@ -24,6 +24,11 @@ test "Dot is the easiest to beat and Vera the hardest, on every pattern" {
   expect 110 < average(:dot, pattern) < average(:rex, pattern) < average(:vera, pattern) < 260
 }
 
+test "a player who never changes their line seldom beats Rex" {
+  games = List.filled_by(12, seed => played(:rex, u32(seed)))
+  expect games.count(game => game.side(:you).card.total() > game.side(:rival).card.total()) <= 2
+}
+
 test "Vera takes the player's line if it works, and not if it doesn't" {
   var game = Game(:house, 1)
   own_line = Shot { board: 24, angle: 244, speed: 17, spin: -325 }

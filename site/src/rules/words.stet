@@ -113,7 +113,7 @@ pub fn final_score(yours: Int, rivals: Int, rival: Str) -> Text {
 // What to try with the next strike ball.
 pub fn advice(drift: Drift, bowled: Shot) -> Text {
   if drift.tenths().abs() >= 12 {
-    return "Aim the dots about {boards_roughly(-drift.tenths())} of the pocket, or move to boards that no ball has used."
+    return "For a strike, aim the dots about {boards_roughly(-drift.tenths())} of the pocket, or move to boards that no ball has used."
   }
 
   if bowled.spin.abs() < 150 {

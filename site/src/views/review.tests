@@ -93,7 +93,13 @@ test "each frame lists its balls, and draws and explains the one that's chosen" 
 test "the review opens on the player's worst drift, and says how much oil has gone" {
   (tab, game) = (open_saved(stubborn), stubborn.replayed())
   expect tab.texts(css("[role=tab]"))[0] == "Frame 1 held"
-  expect tab.texts(css("[aria-selected=true] b")) == ["Frame 10"]
+
+  // The first ball to hook all the way from board 17.7 to the gutter can't be outdone.
+  worst = game.deliveries.first_where(
+    it => it.bowler == :you and Run.of(it.shot, it.oil).entry_board() is none
+  ) else panic("no ball reached the gutter")
+  expect tab.texts(css("[aria-selected=true] b")) == ["Frame {worst.frame + 1}"]
+  expect tab.texts(css(".chosen small")) == ["Drifted 21.8 boards left"]
   expect tab.texts(css(".chosen .who")) == ["You"]
 
   left = F64(game.oil.total()) / F64(Pattern.house.fresh().total())
