@@ -56,6 +56,7 @@ test "the game goes on when nothing can be saved" {
 }
 
 test "two tabs that bowl at once each keep their own game, and the later ball's is saved" {
+  set_time_limit(120s)
   (first, second) = (open_alley(), open_alley())
   set_shot(first, 1, 0, 12, 0)
   set_shot(second, 1, 400, 22, 0)

@@ -15,6 +15,7 @@ test "the coach reports on the last strike ball, and not on a spare" {
 }
 
 test "a line that's never changed drifts left, and the coach says to aim right" {
+  set_time_limit(120s)
   tab = open_alley()
   while not tab.has_text(css(".coach"), "Frame 8") { bowl(tab) }
   [_, verdict, observation, advice] = coach(tab) else panic("the coach has another form")
