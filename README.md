@@ -37,7 +37,7 @@ The rivals, the explanations and the drawings are only tested. The tests check w
 - The total leaves out a frame that's still waiting for its bonus. A tie stays a tie.
 - You have one line for a full rack and another for spares.
 - The browser keeps the game, your best score and whether the sound is on. A ball is saved as it leaves your hand, so a reload can't take it back. If two tabs play at once, each has its own game, and the one that bowled last is kept.
-- A saved game is its list of shots, which are bowled again when the page opens. So a change to the physics would change a saved game's result.
+- A saved game is its shots and the pins that each one left. The shots are bowled again when the page opens, and the game comes back only if every ball leaves the same pins. Otherwise a new game opens, with the same rival and pattern, and your best score and sound setting are kept. That's what happens to a game saved before spin mattered to the pins, since those saves don't say which pins fell.
 
 ## The code
 

@@ -1,6 +1,5 @@
 import test_tabs { becomes_true, css, wait }
-import ./helpers { bowl, open_alley, open_saved, readings, set_shot }
-import ./rules/saved { SavedGame }
+import ./helpers { bowl, game_after, open_alley, open_saved, readings, set_shot }
 import ./rules/shot
 
 with test_tabs
@@ -48,7 +47,7 @@ test "muting is remembered" {
 
 test "the game and its review fit a small phone" {
   shots = List.filled(each(0, 42), shot.straight_ball)
-  tab = open_saved(SavedGame { pattern: :house, rival: :vera, seed: 1, shots })
+  tab = open_saved(game_after(:house, 1, shots), :vera)
   tab.resize(340, 700)
   expect not tab.overflows_horizontally(css("html"))
   expect not tab.overflows_horizontally(css(".scoreboard td"))
@@ -68,5 +67,5 @@ test "the whole lane and the Bowl button are in view on a screen of any shape" {
 test "pressing things at random breaks nothing" {
   set_time_limit(120s)
   shots = List.filled(each(0, 42), shot.straight_ball)
-  open_saved(SavedGame { pattern: :long, rival: :vera, seed: 1, shots }).run_random_steps(40)
+  open_saved(game_after(:long, 1, shots), :vera).run_random_steps(40)
 }

@@ -1,7 +1,11 @@
 import json
 import test_tabs { BrowserTab, becomes_true, css, open_blank_tab, open_tab }
 import ./memory { Memory }
+import ./rules/game { Game }
+import ./rules/pattern { Pattern }
+import ./rules/rival { Rival }
 import ./rules/saved { SavedGame }
+import ./rules/shot { Shot }
 
 // Every frame is really painted, so the tests ask for few of them.
 pub fn open_alley() -> BrowserTab {
@@ -12,9 +16,23 @@ pub fn open_alley() -> BrowserTab {
 
 pub const storage_key = "the-lane-is-changing"
 
-pub fn open_saved(saved: SavedGame, best_score: Int? = none) -> BrowserTab {
+// Any shots beyond the end of the game are left out.
+pub fn game_after(pattern: Pattern, seed: u32, shots: [Shot]) -> Game {
+  var game = Game(pattern, seed)
+  for shot in shots {
+    if game.turn() is not none { _ = game.bowl(shot) }
+  }
+
+  game
+}
+
+pub fn open_saved(game: Game, rival: Rival, best_score: Int? = none) -> BrowserTab {
+  open_stored(json.encode(Memory { game: SavedGame.of(game, rival), best_score }))
+}
+
+pub fn open_stored(text: Str) -> BrowserTab {
   tab = open_blank_tab()
-  tab.store(:local, storage_key, json.encode(Memory { game: saved, best_score }))
+  tab.store(:local, storage_key, text)
   tab.visit("/")
   tab.set_frame_rate(4)
   tab

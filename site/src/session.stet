@@ -15,7 +15,7 @@ import ./sound
 const linger_seconds = 1.0
 
 // The game as far as the player has seen it. A ball joins it once its pins have stopped.
-pub var game = memory.game?.replayed() else new_game(:house)
+pub var game = memory.game?.replayed() else new_game(memory.game?.pattern else :house)
 pub var rival = memory.game?.rival else Rival.rex
 
 // The ball that's being shown, and how far it has got.

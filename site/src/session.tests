@@ -1,13 +1,13 @@
 import test_tabs { becomes_true, css, wait }
-import ./helpers { marks, open_alley, open_saved, readings, set_shot, storage_key }
+import ./helpers {
+  game_after, marks, open_alley, open_saved, open_stored, readings, set_shot, storage_key,
+}
 
 with test_tabs
 
 const clips_the_ten = Shot { board: 1, angle: 0, speed: 12, spin: 0 }
 
-fn one_pin_a_frame(balls: Size) -> SavedGame {
-  SavedGame { pattern: :house, rival: :dot, seed: 7, shots: List.filled(balls, clips_the_ten) }
-}
+fn one_pin_a_frame(balls: Size) -> Game { game_after(:house, 7, List.filled(balls, clips_the_ten)) }
 
 test "a reload keeps the scores, the pins and the strike line" {
   tab = open_alley()
@@ -31,7 +31,7 @@ test "a reload doesn't take back a ball that's rolling" {
 }
 
 test "the rival carries on after a reload" {
-  tab = open_saved(one_pin_a_frame(2))
+  tab = open_saved(one_pin_a_frame(2), :dot)
   expect tab.is_visible("Dot is bowling")
   expect becomes_true(20s, () => tab.is_enabled("Bowl"))
   expect marks(tab, "rival")[0] != ""
@@ -46,6 +46,47 @@ test "a save that can't be read gives a new game" {
   )
   tab.reload()
   expect marks(tab, "you")[0] == "" and tab.is_enabled("Bowl")
+}
+
+// The page wrote this before it saved leaves. The player's card read 9–, X, X, X.
+const older_save: Str = embed "older_save.json"
+
+test "an older page's save gives a new game, and keeps the best score and the sound" {
+  tab = open_stored(older_save)
+  for _ in 0..2 {
+    expect marks(tab, "you") + marks(tab, "rival") == List<Text>.filled(20, "")
+    expect tab.is_enabled("Bowl") and tab.is_visible("Your best: 164") and tab.is_visible("Unmute")
+    tab.reload()
+  }
+
+  helpers.bowl_gutter_ball(tab)
+  tab.reload()
+  expect marks(tab, "you")[0] == "–"
+    and tab.is_visible("Your best: 164")
+    and tab.is_visible("Unmute")
+}
+
+test "the game that replaces a save has its rival and its pattern" {
+  tab = open_stored(older_save.replace("house", "long").replace("rex", "vera"))
+  expect marks(tab, "you")[0] == "" and tab.texts(css(".name")) == ["You", "Vera"]
+  expect readings(tab) == ["15", "1.14° right", "18 mph", "300 rpm left"]
+}
+
+test "a game that's reloaded in its fifth frame has the same marks, pins and oil" {
+  set_time_limit(120s)
+  tab = open_alley()
+  while marks(tab, "rival")[3] == "" { helpers.bowl(tab) }
+  set_shot(tab, 20, 220, 17, -400)
+  helpers.bowl(tab)
+  shown = (marks(tab, "you"), marks(tab, "rival"), tab.texts(css(".standing text")))
+  expect shown.0[4] != "" and shown.2.size < 10
+
+  // The coach's figures come from the oil that the last ball met.
+  coach = tab.texts(css(".coach > *"))
+  expect coach[1].starts_with("Drifted")
+  tab.reload()
+  expect (marks(tab, "you"), marks(tab, "rival"), tab.texts(css(".standing text"))) == shown
+  expect tab.texts(css(".coach > *")) == coach
 }
 
 test "the game goes on when nothing can be saved" {
@@ -87,7 +128,7 @@ test "a new game in the middle of a ball leaves nothing of the old one" {
 }
 
 test "canceling a new game changes nothing" {
-  tab = open_saved(one_pin_a_frame(4))
+  tab = open_saved(one_pin_a_frame(4), :dot)
   tab.click("New game")
   tab.click("Vera")
   tab.click("Cancel")
@@ -98,7 +139,7 @@ test "canceling a new game changes nothing" {
 
 test "the best score only goes up, and outlasts the game" {
   (before, after) = each((4, "Your best: 10"), (150, "Your best: 150"))
-  tab = open_saved(one_pin_a_frame(40), best_score: before)
+  tab = open_saved(one_pin_a_frame(40), :dot, best_score: before)
   expect tab.is_visible("A tie, at 10 each") and tab.is_visible(after)
   tab.click("Play again")
   expect not tab.is_visible("This ends the game that you're playing.")

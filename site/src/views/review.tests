@@ -1,10 +1,10 @@
 import test_tabs { BrowserTab, css, wait }
 import /site/src/draw/oil_map { Plot }
-import /site/src/helpers { bowl, marks, open_alley, open_saved, set_shot }
+import /site/src/helpers { bowl, game_after, marks, open_alley, open_saved, set_shot }
 import /site/src/rules/ball { Run }
+import /site/src/rules/game { Game }
 import /site/src/rules/pattern { Pattern }
 import /site/src/rules/pin
-import /site/src/rules/saved { SavedGame }
 import /site/src/rules/lane
 import /site/src/rules/vector { Vector }
 
@@ -60,15 +60,11 @@ test "a whole game ends with a map of each frame's oil" {
 }
 
 // Both bowlers stay on the tip all game, so it drifts a long way.
-const stubborn = SavedGame {
-  pattern: :house,
-  rival: :vera,
-  seed: 2,
-  shots: List.filled(42, Pattern.house.tip),
-}
+fn stubborn() -> Game { game_after(:house, 2, List.filled(42, Pattern.house.tip)) }
 
 test "each frame lists its balls, and draws and explains the one that's chosen" {
-  (tab, game) = (open_saved(stubborn), stubborn.replayed())
+  game = stubborn()
+  tab = open_saved(game, :vera)
   choose_frame(tab, 5)
   in_frame = game.deliveries.filter(it => it.frame == 4)
   expect tab.texts(css(".balls .who")).map(name => name == "Vera")
@@ -91,7 +87,8 @@ test "each frame lists its balls, and draws and explains the one that's chosen" 
 }
 
 test "the review opens on the player's worst drift, and says how much oil has gone" {
-  (tab, game) = (open_saved(stubborn), stubborn.replayed())
+  game = stubborn()
+  tab = open_saved(game, :vera)
   expect tab.texts(css("[role=tab]"))[0] == "Frame 1 held"
 
   // The first ball to hook all the way from board 17.7 to the gutter can't be outdone.
@@ -110,7 +107,8 @@ test "the review opens on the player's worst drift, and says how much oil has go
 }
 
 test "the map shows the fresh-oil line in white dots, and the pins that stood as solid" {
-  (tab, game) = (open_saved(stubborn), stubborn.replayed())
+  game = stubborn()
+  tab = open_saved(game, :vera)
   choose_frame(tab, 5)
   opener = game.deliveries.first_where(it => it.frame == 4) else panic("no fifth frame")
   on_fresh = Run.of(opener.shot, Pattern.house.fresh())
@@ -128,7 +126,7 @@ test "the map shows the fresh-oil line in white dots, and the pins that stood as
 }
 
 test "each frame's tab has that frame's oil, and the drift of the player's first ball" {
-  tab = open_saved(stubborn)
+  tab = open_saved(stubborn(), :vera)
   choose_frame(tab, 5)
   drifted = tab.texts(css(".chosen small"))[0].split(' ').list()[1]
   expect tab.texts(css("[role=tab]"))[4] == "Frame 5 {drifted} left"

@@ -1,8 +1,7 @@
 import test_tabs { becomes_true, css, wait }
 import /site/src/helpers {
-  bowl, bowl_gutter_ball, marks, open_alley, open_saved, running_totals, set_shot,
+  bowl, bowl_gutter_ball, game_after, marks, open_alley, open_saved, running_totals, set_shot,
 }
-import /site/src/rules/saved { SavedGame }
 import /site/src/rules/shot { Shot }
 
 with test_tabs
@@ -32,13 +31,7 @@ test "the card doesn't give a ball away before its pins have fallen" {
 
 test "a strike in the tenth earns two more balls, and then the rival finishes" {
   gutter_ball = Shot { board: 1, angle: 400, speed: 22, spin: 0 }
-  tab = open_saved(SavedGame {
-    pattern: :house,
-    rival: :rex,
-    seed: 1,
-    shots: List.filled(36, gutter_ball),
-  })
-
+  tab = open_saved(game_after(:house, 1, List.filled(36, gutter_ball)), :rex)
   set_shot(tab, 20, 220, 17, -325)
   bowl(tab)
   expect marks(tab, "you")[9] == "X" and marks(tab, "rival")[9] == ""

@@ -1,8 +1,7 @@
 import test_tabs { BrowserTab, TestColor, becomes_true, css, wait }
 import /site/src/draw/camera { Camera }
-import /site/src/helpers { bowl, open_alley, open_saved, set_shot }
+import /site/src/helpers { bowl, game_after, open_alley, open_saved, set_shot }
 import /site/src/rules/pin
-import /site/src/rules/saved { SavedGame }
 import /site/src/rules/shot { Shot }
 import /site/src/rules/vector { Vector }
 
@@ -43,10 +42,9 @@ test "the lane shows the ball on its board, the guide ahead of it and the pins t
 
 test "during a game, neither the lane nor the guide gives the oil away" {
   hook = Shot { board: 12, angle: 200, speed: 17, spin: -150 }
-  start = SavedGame { pattern: :house, rival: :rex, seed: 3 }
-  fresh = open_saved(start)
+  fresh = open_saved(game_after(:house, 3, []), :rex)
   set_shot(fresh, 12, 200, 17, -150)
-  worn = open_saved(SavedGame { ..start, shots: List.filled(24, hook) })
+  worn = open_saved(game_after(:house, 3, List.filled(24, hook)), :rex)
   expect worn.is_visible("Your strike line")
   expect worn.texts(css("figcaption")) == fresh.texts(css("figcaption"))
   for y in [60.0, 250.0, 400.0] {
@@ -58,13 +56,7 @@ test "during a game, neither the lane nor the guide gives the oil away" {
 
 test "a ball that strays on a worn lane is called out with its drift" {
   hook = Shot { board: 12, angle: 200, speed: 17, spin: -150 }
-  tab = open_saved(SavedGame {
-    pattern: :house,
-    rival: :rex,
-    seed: 3,
-    shots: List.filled(24, hook),
-  })
-
+  tab = open_saved(game_after(:house, 3, List.filled(24, hook)), :rex)
   tab.click("Bowl")
   expect becomes_true(8s, () => tab.is_visible(css(".callout p")))
   expect tab.texts(css(".callout .drift")) == tab.texts(css(".coach h2.drifted"))
