@@ -1,0 +1,62 @@
+// Measures how often a line strikes, for the tests. The page doesn't use it.
+import random
+import ./aim
+import ./ball { Run }
+import ./deck { Crash }
+import ./game { Game }
+import ./oil { Oil }
+import ./pattern { Pattern }
+import ./pin
+import ./rival { Rival }
+import ./shot { Shot }
+
+// The numbers of racks and of games that a rate is taken over.
+pub const racks = 200
+pub const games = 60
+
+pub fn is_strike(run: Run, oil: Oil, seed: Int) -> Bool {
+  var rng = random.new(seed)
+  Crash.of(run, deck.rack(pin.all, edit rng), oil).survivors(pin.all).is_empty()
+}
+
+// How many of `racks` racks the line strikes.
+pub fn strikes(line: Shot, oil: Oil) -> Int {
+  run = Run.of(line, oil)
+  List.filled_by(racks, seed => is_strike(run, oil, seed)).count(it => it)
+}
+
+// The player bowls `line` at every full rack, and a straight ball at the front pin of every spare.
+pub fn played(pattern: Pattern, line: Shot, seed: Int, rival: Rival = :rex) -> Game {
+  var game = Game(pattern, u32(seed))
+  while game.turn() is some(bowler) {
+    _ = game.bowl(if bowler == :you { stubborn_shot(game, line) } else { rival.next_shot(game) })
+  }
+
+  game
+}
+
+fn stubborn_shot(game: Game, line: Shot) -> Shot {
+  standing = game.side(:you).standing
+  if standing.size == 10 { return line }
+  front = pin.spot(standing.min() else panic("a spare needs a pin"))
+  aim.through(front, shot.straight_ball, game.oil)
+}
+
+// The player's strikes in frames 1–3 and in frames 8–10, each out of `frames`.
+pub data Tally { early: Int = 0, late: Int = 0, frames: Int = 0 }
+
+pub fn Tally.of(pattern: Pattern, line: Shot) -> Tally {
+  var tally = Tally {}
+  for seed in 0..games { tally.add(played(pattern, line, seed)) }
+  tally
+}
+
+fn Tally.add(edit self, game: Game) {
+  card = game.side(:you).card
+  @early += [0, 1, 2].count(frame => card.marks(frame)[0] == :strike)
+  @late += [7, 8, 9].count(frame => card.marks(frame)[0] == :strike)
+  @frames += 3
+}
+
+// It strikes at least half the time early on, and more than two thirds as often at the end.
+pub fn Tally.keeps_winning(self) -> Bool { 2 * @early >= @frames and 3 * @late > 2 * @early }

@@ -1,0 +1,44 @@
+test "a fast, straight ball in the pocket strikes at most one time in three" {
+  (line, fresh) = (Shot { board: 18, angle: 0, speed: 22, spin: 0 }, Pattern.house.fresh())
+  expect (Run.of(line, fresh).entry_board() else 0.0).is_near(18.0, 0.001)
+  expect 3 * strikes(line, fresh) <= racks
+}
+
+test "a straight ball from either corner strikes at most one time in three, all game" {
+  set_time_limit(180s)
+  (board, angle) = each((8, -82), (32, 82))
+  tally = Tally.of(:long, Shot { board, angle, speed: 22, spin: 0 })
+  expect 3 * tally.early <= tally.frames and 3 * tally.late <= tally.frames
+}
+
+test "a fast ball with a little spin doesn't keep winning" {
+  set_time_limit(180s)
+  (pattern, line) = each(
+    (Pattern.house, Shot { board: 2, angle: -32, speed: 22, spin: -200 }),
+    (Pattern.short, Shot { board: 8, angle: -70, speed: 22, spin: -25 }),
+  )
+
+  expect not Tally.of(pattern, line).keeps_winning()
+}
+
+test "each pattern's opening line strikes at least three times in four" {
+  pattern = each(Pattern.house, Pattern.short, Pattern.long)
+  expect 4 * strikes(pattern.tip, pattern.fresh()) >= 3 * racks
+}
+
+test "a ball with no spin picks up the 10 pin, on fresh oil and in the tenth frame" {
+  pattern = each(Pattern.house, Pattern.short, Pattern.long)
+  tenth = played(pattern, pattern.tip, 1).deliveries.first_where(it => it.frame == 9)
+  oil: Oil = each(pattern.fresh(), tenth?.oil else panic("no tenth frame"))
+  aimed = aim.through(pin.spot(10), Shot { ..shot.straight_ball, speed: each(12, 22) }, oil)
+  var rng = random.new(1)
+  for _ in 0..racks {
+    expect Crash.of(Run.of(aimed, oil), deck.rack([10], edit rng), oil).has_felled(10)
+  }
+}
+
+test "a line keeps winning if it starts at half, and holds more than two thirds of that" {
+  expect Tally { early: 90, late: 61, frames: 180 }.keeps_winning()
+  expect not Tally { early: 90, late: 60, frames: 180 }.keeps_winning()
+  expect not Tally { early: 89, late: 89, frames: 180 }.keeps_winning()
+}
