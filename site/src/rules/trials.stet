@@ -1,20 +1,22 @@
-// Measures how often a line strikes, for the tests. The page doesn't use it.
+// Measures how often a line strikes, for the tests and slow/sweep.stet. The page doesn't use it.
 import random
 import ./aim
 import ./ball { Run }
 import ./deck { Crash }
 import ./game { Game }
+import ./lane
 import ./oil { Oil }
 import ./pattern { Pattern }
 import ./pin
 import ./rival { Rival }
 import ./shot { Shot }
+import ./vector { Vector }
 
 // The numbers of racks and of games that a rate is taken over.
 pub const racks = 200
 pub const games = 60
 
-pub fn is_strike(run: Run, oil: Oil, seed: Int) -> Bool {
+fn is_strike(run: Run, oil: Oil, seed: Int) -> Bool {
   var rng = random.new(seed)
   Crash.of(run, deck.rack(pin.all, edit rng), oil).survivors(pin.all).is_empty()
 }
@@ -60,3 +62,37 @@ fn Tally.add(edit self, game: Game) {
 
 // It strikes at least half the time early on, and more than two thirds as often at the end.
 pub fn Tally.keeps_winning(self) -> Bool { 2 * @early >= @frames and 3 * @late > 2 * @early }
+
+// The same shot, turned to reach a board at the head pin on fresh oil, or as near to it as it can.
+pub fn aimed_at(board: F64, line: Shot, pattern: Pattern) -> Shot {
+  aim.through(Vector { x: lane.x_of(board), y: lane.head_pin_y }, line, pattern.fresh())
+}
+
+// Most lines are nowhere near a limit, so the two searches below stop once that's clear.
+pub fn strikes_over_a_third(line: Shot, oil: Oil) -> Bool {
+  run = Run.of(line, oil)
+  var struck = 0
+  for seed in 0..racks {
+    if is_clearly_under(1.0 / 3.0, struck, seed) { return false }
+    if is_strike(run, oil, seed) { struck += 1 }
+  }
+
+  3 * struck > racks
+}
+
+pub fn keeps_winning(pattern: Pattern, line: Shot) -> Bool {
+  var tally = Tally {}
+  for seed in 0..games {
+    // Two thirds of a half is a third, so a line that ends below that has stopped winning.
+    if is_clearly_under(0.5, tally.early, tally.frames) { return false }
+    if is_clearly_under(1.0 / 3.0, tally.late, tally.frames) { return false }
+    tally.add(played(pattern, line, seed))
+  }
+
+  tally.keeps_winning()
+}
+
+// Whether there are too few strikes for this rate, by more than 2.4 standard deviations.
+fn is_clearly_under(rate: F64, struck: Int, tries: Int) -> Bool {
+  F64(struck) < F64(tries) * rate - 2.4 * (F64(tries) * rate * (1.0 - rate)).sqrt()
+}

@@ -42,3 +42,25 @@ test "a line keeps winning if it starts at half, and holds more than two thirds 
   expect not Tally { early: 90, late: 60, frames: 180 }.keeps_winning()
   expect not Tally { early: 89, late: 89, frames: 180 }.keeps_winning()
 }
+
+// How far to the left of its pocket a line is aimed, in tenths of a board.
+type Miss = Int where -15 <= it <= 15
+
+fn near_pocket(line: Shot, miss: Miss, pattern: Pattern) -> Shot {
+  aimed_at(line.pocket() + F64(miss) / 10.0, line, pattern)
+}
+
+test "no ball without spin strikes more than one time in three" (
+  pattern: Pattern,
+  line: Shot,
+  miss: Miss,
+) {
+  straight = near_pocket(Shot { ..line, spin: 0 }, miss, pattern)
+  mirrored = Shot { ..straight, board: 40 - straight.board, angle: -straight.angle }
+  expect not strikes_over_a_third(each(straight, mirrored), pattern.fresh())
+}
+
+test "no line keeps winning if it's never changed" (pattern: Pattern, line: Shot, miss: Miss) {
+  set_time_limit(180s)
+  expect not keeps_winning(pattern, near_pocket(line, miss, pattern))
+}
