@@ -23,6 +23,12 @@ const side_roll = 0.65
 // Friction spins up a solid sphere this many times faster than it slows it.
 const spin_up = 2.5
 
+// The pins knock aside a ball with no spin, and one that bites drives through them, so it meets
+// them as if it weighed more. The gain goes by the square of its bite, so that a ball can't strike
+// often without also feeling the oil. These are in pounds.
+const plain_heft = 7.0
+const heft_per_bite = 0.03
+
 // The coefficient of friction, in thousandths.
 pub type Grip = Int where 20 <= it <= 220
 
@@ -43,8 +49,8 @@ pub proof fn more_oil_never_grips_more(less: Int, more: Int) {
 }
 
 // `roll` is the velocity at which the ball would roll without slipping, given how it's turning.
-// `grip` is what it had in its latest step.
-pub data Ball { position: Vector, velocity: Vector, roll: Vector, grip: Grip = 20 }
+// `heft` is the weight with which it meets the pins. `grip` is what it had in its latest step.
+pub data Ball { position: Vector, velocity: Vector, roll: Vector, heft: F64, grip: Grip = 20 }
 
 pub fn Ball.released(shot: Shot) -> Ball {
   heading = (F64(shot.angle) / 100.0).to_radians()
@@ -53,7 +59,8 @@ pub fn Ball.released(shot: Shot) -> Ball {
   side_speed = F64(shot.spin) / 60.0 * tau * radius * side_roll
   sideways = Vector { x: heading.cos(), y: -heading.sin() } * side_speed
   position = Vector { x: lane.x_of(F64(shot.board)) }
-  Ball { position, velocity, roll: velocity * forward_roll + sideways }
+  heft = plain_heft + heft_per_bite * shot.bite().powi(2)
+  Ball { position, velocity, roll: velocity * forward_roll + sideways, heft }
 }
 
 pub fn Ball.is_in_gutter(self) -> Bool { @position.x.abs() > lane.half_width }

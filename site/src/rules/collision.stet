@@ -4,17 +4,16 @@ import ./pin { Pin }
 import ./vector { Vector }
 
 // In pounds.
-const ball_mass = 14.0
 const pin_mass = 3.5
 
 // A fallen pin's resistance to being spun, in pounds times square inches.
 const pin_inertia = pin_mass * 16.0
 
 // The share of their closing speed with which two things part.
-const bounce = 0.6
+const bounce = 0.55
 
 // The spin that a standing pin gets for each inch a second of a glancing blow, in radians a second.
-const glancing_spin = 0.03
+const glancing_spin = 0.005
 
 // The ball or a pin, as a rod with round ends. `give` is one over its mass.
 data Body {
@@ -33,10 +32,10 @@ data Blow { point: Vector, impulse: Vector, glance: F64 }
 // Each of these returns the strength of the blow, which is 0 if there wasn't one.
 pub fn ball_and_pin(edit bowled: Ball, edit struck: Pin) -> F64 {
   if bowled.is_in_gutter() or not are_close(bowled.position, struck.position) { return 0.0 }
-  Ball { position, velocity, .. } = bowled
-  body = Body { position, velocity, radius: ball.radius, give: 1.0 / ball_mass }
+  Ball { position, velocity, heft, .. } = bowled
+  body = Body { position, velocity, radius: ball.radius, give: 1.0 / heft }
   blow = blow_between(body, body_of(struck)) else return 0.0
-  bowled.velocity -= blow.impulse / ball_mass
+  bowled.velocity -= blow.impulse / heft
   receive(edit struck, blow)
   blow.impulse.length()
 }
@@ -112,12 +111,18 @@ fn Body.give_at(self, place: Vector, direction: Vector) -> F64 {
   @give + (place - @position).cross(direction).powi(2) / pin_inertia
 }
 
-test "a head-on blow keeps the momentum, and parts the two at 60% of their closing speed" {
-  var bowled = Ball { position: Vector {}, velocity: Vector { y: 200.0 }, roll: Vector {} }
+test "a head-on blow keeps the momentum, and parts the two at 55% of their closing speed" {
+  var bowled = Ball {
+    position: Vector {},
+    velocity: Vector { y: 200.0 },
+    roll: Vector {},
+    heft: 14.0,
+  }
+
   var struck = Pin { number: 1, position: Vector { y: 6.6 } }
   expect ball_and_pin(edit bowled, edit struck) > 0.0
   expect (14.0 * bowled.velocity.y + 3.5 * struck.velocity.y).is_near(2800.0, 0.001)
-  expect (struck.velocity.y - bowled.velocity.y).is_near(120.0, 0.001)
+  expect (struck.velocity.y - bowled.velocity.y).is_near(110.0, 0.001)
   expect ball_and_pin(edit bowled, edit struck) == 0.0
 }
 

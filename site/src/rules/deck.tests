@@ -23,9 +23,18 @@ test "a hook into either pocket usually strikes" {
   expect strikes_in_20(aimed_at(22.3, 325)) >= 16
 }
 
-test "a straight ball in the pocket strikes about half the time, and a hook on the nose seldom does" {
-  expect 8 <= strikes_in_20(aimed_at(17.7, 0)) <= 12
+test "a straight ball in the pocket seldom strikes, and nor does a hook on the nose" {
+  expect strikes_in_20(aimed_at(17.7, 0)) < 5
   expect strikes_in_20(aimed_at(20.2, -325)) < 5
+}
+
+test "the head pin knocks a ball with no spin farther aside than one that bites" {
+  turns = [0, -175, -325].map(spin => {
+    crash = Crash.of(aimed_at(17.7, spin), [Pin { number: 1, position: pin.spot(1) }], house)
+    crash.decks[10].ball.velocity.x - crash.decks[0].ball.velocity.x
+  })
+
+  expect turns[0] > turns[1] > turns[2] > 0.0
 }
 
 test "a ball fells the pin that it hits, and not one across the lane" {

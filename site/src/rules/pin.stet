@@ -26,7 +26,7 @@ const spin_drag = 14.0
 
 // The side walls stand just beyond the gutters, and give back this share of a pin's speed.
 const wall_x = lane.half_width + lane.gutter_width
-const wall_bounce = 0.3
+const wall_bounce = 0.1
 
 pub type Number = Int where 1 <= it <= 10
 

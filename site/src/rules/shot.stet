@@ -28,6 +28,9 @@ pub fn Shot.pocket(self) -> F64 {
   if @spin > 0 { 40.0 - lane.pocket } else { lane.pocket }
 }
 
+// Its turns a minute for each mile an hour. The more it has, the more it feels the oil.
+pub fn Shot.bite(self) -> F64 { F64(@spin.abs()) / F64(@speed) }
+
 // The shot with each part moved by some amount, as far as its limits allow.
 pub fn Shot.nudged(self, board: Int = 0, angle: Int = 0, speed: Int = 0, spin: Int = 0) -> Shot {
   Shot {
