@@ -32,7 +32,7 @@ The rivals, the explanations and the drawings are only tested. The tests check w
 - Your ball leaves exactly as you set it. The only chance is the rival's unsteady hand, and the pinsetter, which puts each pin up to about a third of an inch off its spot each way.
 - A ball is wiped between rolls, so the oil that it carries off never comes back. A square can gain oil from a smear, but the lane as a whole can't.
 - Boards are counted from the right, as bowlers count them. Drift is measured level with the head pin, where a ball in the gutter counts as being at the lane's edge.
-- The rivals aim from the real oil: Dot as it was four balls ago, Rex three, and Vera as it is now.
+- The rivals aim from the real oil: Dot as it was four balls ago, Rex two, and Vera as it is now.
 - A pin that slides but stays up is put back on its spot. A ball in the gutter fells nothing, and moves no more oil.
 - The total leaves out a frame that's still waiting for its bonus. A tie stays a tie.
 - You have one line for a full rack and another for spares.

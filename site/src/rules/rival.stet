@@ -13,9 +13,9 @@ import ./vector { Vector }
 // `wobble` is how far their angle typically strays, in hundredths of a degree. `lag` is how many
 // balls it takes them to notice a change in the oil.
 pub table Rival | label: Str | wobble: F64 | lag: Int | habit: Str {
-  dot           | "Dot"      | 22.0        | 4        | "An easygoing left-hander who keeps to her own side."
-  rex           | "Rex"      | 14.0        | 3        | "Throws a huge hook that sweeps across your line."
-  vera          | "Vera"     | 4.0         | 0        | "Reads the lane, and bowls your line to use it up."
+  dot           | "Dot"      | 12.0        | 4        | "An easygoing left-hander who keeps to her own side."
+  rex           | "Rex"      | 7.0         | 2        | "Throws a huge hook that sweeps across your line."
+  vera          | "Vera"     | 3.0         | 0        | "Reads the lane, and bowls your line to use it up."
 }
 
 pub Rival is Json
@@ -62,11 +62,12 @@ fn Rival.style(self, game: Game) -> Shot {
   }
 }
 
-// The player's latest first ball, if it was a hook that knocked most of the pins down.
+// The player's latest first ball, if it was a strong hook that knocked most of the pins down.
 fn borrowed_line(game: Game) -> Shot {
   latest = game.latest_strike_ball(:you) else return game.pattern.tip
   yours = game.deliveries[latest]
-  if yours.shot.spin.abs() >= 250 and yours.felled() >= 7 { yours.shot } else { game.pattern.tip }
+  is_strong = yours.shot.spin.abs() >= 250 and yours.shot.drives()
+  if is_strong and yours.felled() >= 7 { yours.shot } else { game.pattern.tip }
 }
 
 fn spare_shot(standing: [pin.Number], game: Game) -> Shot {

@@ -1,5 +1,6 @@
 import ./game { Bowler }
 import ./pattern { Pattern }
+import ./trials
 
 // The player stays on the pattern's tip for every ball.
 fn played(rival: Rival, seed: u32, pattern: Pattern = :house) -> Game {
@@ -29,6 +30,14 @@ test "a player who never changes their line seldom beats Rex" {
   expect games.count(game => game.side(:you).card.total() > game.side(:rival).card.total()) <= 2
 }
 
+test "a fast, straight ball loses to Rex more often than not" {
+  set_time_limit(120s)
+  pattern = each(Pattern.house, Pattern.short, Pattern.long)
+  line = Shot { board: 18, angle: 0, speed: 22, spin: 0 }
+  games = List.filled_by(30, seed => trials.played(pattern, line, seed))
+  expect games.count(game => game.side(:you).card.total() > game.side(:rival).card.total()) < 15
+}
+
 test "Vera takes the player's line if it works, and not if it doesn't" {
   var game = Game(:house, 1)
   own_line = Shot { board: 24, angle: 244, speed: 17, spin: -325 }
@@ -38,6 +47,13 @@ test "Vera takes the player's line if it works, and not if it doesn't" {
   game = Game(:house, 1)
   while game.turn() == Bowler.you { _ = game.bowl(Shot { ..own_line, angle: -400 }) }
   expect Rival.vera.next_shot(game).board == 20
+}
+
+test "Vera leaves a hook that's too weak for its speed, however many pins it felled" {
+  var game = Game(:house, 1)
+  weak = trials.aimed_at(17.7, Shot { board: 12, angle: 0, speed: 22, spin: -250 }, :house)
+  while game.turn() == Bowler.you { _ = game.bowl(weak) }
+  expect game.deliveries[0].felled() >= 7 and Rival.vera.next_shot(game).board == 20
 }
 
 test "the same seed gives the same game, and another gives a different one" {
