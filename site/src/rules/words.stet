@@ -112,12 +112,17 @@ pub fn final_score(yours: Int, rivals: Int, rival: Str) -> Text {
 
 // What to try with the next strike ball.
 pub fn advice(drift: Drift, bowled: Shot) -> Text {
-  if drift.tenths().abs() >= 12 {
-    return "For a strike, aim the dots about {boards_roughly(-drift.tenths())} of the pocket, or move to boards that no ball has used."
+  is_far_off = drift.tenths().abs() >= 12
+  if bowled.spin.abs() < 150 and not is_far_off {
+    return "A straighter ball hardly feels the oil, but a hook strikes more often."
   }
 
-  if bowled.spin.abs() < 150 {
-    return "A straighter ball hardly feels the oil, but a hook strikes more often."
+  if not bowled.drives() {
+    return "The pins knock aside a ball with so little spin for its speed. A stronger hook strikes more often."
+  }
+
+  if is_far_off {
+    return "For a strike, aim the dots about {boards_roughly(-drift.tenths())} of the pocket, or move to boards that no ball has used."
   }
 
   "The pocket for this hook is near board {bowled.pocket().to_fixed(1)}."

@@ -1,4 +1,6 @@
 import ./game { Game }
+import ./pattern { Pattern }
+import ./trials
 
 expect boards_roughly(-25) == "3 boards right" and boards_roughly(14) == "1 board left"
 expect boards(23) == "2.3 boards left" and boards(-5) == "0.5 boards right"
@@ -48,4 +50,26 @@ test "the result on fresh oil is told apart from what happened" {
   expect fresh_outcome(drift, strike) == "had the same result"
   expect fresh_outcome(drift, Delivery { ..strike, left: [4] }) == "knocked them all down"
   expect fresh_outcome(Drift { ..drift, left_on_fresh: pin.all }, strike) == "missed"
+}
+
+test "the coach says where to aim only if the ball has the spin to strike from there" {
+  (_, held) = opener()
+  drifted = Drift { ..held, from_drying: 20 }
+  fast = Shot { board: 20, angle: 0, speed: 22, spin: -350 }
+  expect advice(held, fast) == "The pocket for this hook is near board 17.7."
+  expect advice(drifted, fast).starts_with("For a strike, aim the dots about 2 boards right")
+  expect advice(each(held, drifted), Shot { ..fast, spin: -325 })
+    .starts_with("The pins knock aside")
+  expect advice(drifted, Shot { ..fast, spin: -100 }).starts_with("The pins knock aside")
+  expect advice(held, Shot { ..fast, spin: -100 }).starts_with("A straighter ball hardly feels")
+}
+
+test "the weakest hooks that the coach sends to the pocket strike there at least half the time" {
+  set_time_limit(120s)
+  pattern = each(Pattern.house, Pattern.short, Pattern.long)
+  (speed, spin) = each((12, 200), (15, -225), (18, 275), (20, -300), (22, 350))
+  hook = Shot { board: 20, angle: 0, speed, spin }
+  expect hook.drives() and not Shot { ..hook, spin: spin.abs() - 25 }.drives()
+  aimed = trials.aimed_at(hook.pocket(), hook, pattern)
+  expect 2 * trials.strikes(aimed, pattern.fresh()) >= trials.racks
 }

@@ -14,6 +14,14 @@ test "the coach reports on the last strike ball, and not on a spare" {
   expect coach(tab)[..3] == ["Frame 1: 1 pin", "Held its line", "It reached board 1.0."]
 }
 
+test "the coach tells a fast ball with a weak hook that it needs more spin" {
+  tab = open_alley()
+  set_shot(tab, 2, -32, 22, -200)
+  bowl(tab)
+  expect coach(tab)[3]
+    == "The pins knock aside a ball with so little spin for its speed. A stronger hook strikes more often."
+}
+
 test "a line that's never changed drifts left, and the coach says to aim right" {
   set_time_limit(120s)
   tab = open_alley()

@@ -9,7 +9,8 @@ pub view Help(on.close) {
       <p>
         "A spinning ball skids on oil, and hooks once the boards are dry. To strike, hook it into the "
         <b>"pocket"</b>
-        ", just beside the head pin. A ball with no spin goes straight, which suits a spare."
+        ", just beside the head pin. The more spin a ball has for its speed, the harder it drives "
+        "through the pins. One with no spin goes straight, which suits a spare, but it seldom strikes."
       </p>
       <p>
         "Every ball, yours or your rival's, lifts oil from its track and smears some farther down. "
