@@ -59,3 +59,15 @@ test "after any shot the deck comes to rest, and a pin counts only if it's down"
   expect last.is_still()
   for it in last.pins { expect crash.has_felled(it.number) == (it.tilt > 0.0) }
 }
+
+fn comes_to_rest(shot: Shot, seed: Int) -> Bool {
+  var rng = random.new(seed)
+  oil = Pattern.long.fresh()
+  crash = Crash.of(Run.of(shot, oil), rack(pin.all, edit rng), oil)
+  crash.decks[crash.decks.size - 1].is_still()
+}
+
+test "a slow ball with no spin doesn't stall among the pins" {
+  (angle, seed) = each((18, 6), (10, 2), (-14, 11))
+  expect comes_to_rest(Shot { board: 20, angle, speed: 12, spin: 0 }, seed)
+}
