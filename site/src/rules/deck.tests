@@ -71,3 +71,20 @@ test "a slow ball with no spin doesn't stall among the pins" {
   (angle, seed) = each((18, 6), (10, 2), (-14, 11))
   expect comes_to_rest(Shot { board: 20, angle, speed: 12, spin: 0 }, seed)
 }
+
+// In tenths of a board.
+type NearHeadPin = Int where 170 <= it <= 230
+
+test "every ball that hits the head pin rolls on, and the deck comes to rest" (
+  shot: Shot,
+  target: NearHeadPin,
+  seed: u32,
+) {
+  set_time_limit(120s)
+  place = Vector { x: lane.x_of(F64(target) / 10.0), y: lane.head_pin_y }
+
+  // The weakest ball is the likeliest to be stopped.
+  bowled = each(shot, Shot { ..shot, speed: 12, spin: 0 })
+  aimed = aim.through(place, bowled, Pattern.long.fresh())
+  for next in 0..5 { expect comes_to_rest(aimed, Int(seed) + next) }
+}
