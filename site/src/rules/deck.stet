@@ -16,6 +16,10 @@ const steps_a_tick = 5
 // Everything has stopped long before this.
 const most_ticks = 720
 
+// However many pins are in its way, the ball rolls on to the pit at this many inches a second or
+// more.
+const least_pace = 48.0
+
 // The pinsetter puts each pin up to this far from its spot, so no two racks fall quite alike.
 const setting_error = 0.35
 
@@ -58,6 +62,7 @@ fn Deck.is_still(self) -> Bool {
 }
 
 fn Deck.advance(edit self, oil: Oil, seconds: F64) {
+  @ball.velocity.y = max(@ball.velocity.y, least_pace)
   @ball.advance(oil, seconds)
   for edit it in @pins { it.advance(seconds) }
   for first in 0..@pins.size {
