@@ -17,6 +17,12 @@ const hook_boards: List<Int> = [2, 8, 14, 20, 26, 32, 38]
 const hook_speeds: List<Int> = [12, 15, 18, 20, 22]
 const hook_spins: List<Int> = [25, 75, 125, 175, 225, 275, 325, 375, 425, 500]
 
+// Rex's smears cancel much of the drift of these fast, hard hooks to the left, so they come nearest
+// to lasting all game, and get a finer grid.
+const close_boards: List<Int> = [10, 11, 12, 13, 14, 15, 16, 17, 18]
+const close_speeds: List<Int> = [19, 20, 21, 22]
+const close_spins: List<Int> = [-400, -425, -450, -475, -500]
+
 // The lines that reach the head pin on fresh oil, at every `step` hundredths of a degree.
 fn lines(pattern: Pattern, boards: [Int], speeds: [Int], spins: [Int], step: Int) -> List<Shot> {
   fresh = pattern.fresh()
@@ -52,6 +58,7 @@ fn main() -> u8 {
     faults += report("{pattern.label}, straight lines that strike too often", straight, too_good)
 
     hooks = lines(pattern, hook_boards, hook_speeds, hook_spins.flat_map(rpm => [-rpm, rpm]), 4)
+      + lines(pattern, close_boards, close_speeds, close_spins, shot.angle_step)
     lasting = parallel.filter(hooks, line => trials.keeps_winning(pattern, line))
     faults += report("{pattern.label}, hooks that keep winning", hooks, lasting)
   }

@@ -28,6 +28,7 @@ const spin_up = 2.5
 // often without also feeling the oil. These are in pounds.
 const plain_heft = 7.0
 const heft_per_bite = 0.03
+const most_heft = 20.0
 
 // The coefficient of friction, in thousandths.
 pub type Grip = Int where 20 <= it <= 220
@@ -59,7 +60,7 @@ pub fn Ball.released(shot: Shot) -> Ball {
   side_speed = F64(shot.spin) / 60.0 * tau * radius * side_roll
   sideways = Vector { x: heading.cos(), y: -heading.sin() } * side_speed
   position = Vector { x: lane.x_of(F64(shot.board)) }
-  heft = plain_heft + heft_per_bite * shot.bite().powi(2)
+  heft = min(plain_heft + heft_per_bite * shot.bite().powi(2), most_heft)
   Ball { position, velocity, roll: velocity * forward_roll + sideways, heft }
 }
 

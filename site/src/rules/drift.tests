@@ -28,7 +28,7 @@ test "the missing oil is put down to whoever took it" {
   expect by_you.percent_by_rival == 0 and by_rival.percent_by_rival == 100
   expect by_both.percent_by_rival is 48 | 49
 
-  // A ball lifts 8% of the oil beneath it, and smears nearly a third of that back.
+  // A ball lifts nearly 9% of the oil beneath it, and smears nearly a third of that back.
   expect by_you.percent_dried == 6 and by_rival.percent_dried == 6
 }
 

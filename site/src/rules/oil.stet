@@ -8,7 +8,7 @@ pub const full_coat = 1000
 pub type Coat = Int where 0 <= it <= full_coat
 
 // How many thousandths of a square's oil the ball lifts, from the board under it outward.
-const lift_rates: [Int] = [80, 58, 22]
+const lift_rates: [Int] = [88, 64, 24]
 
 // How many thousandths of the oil on the ball rub off on each of those squares.
 const smear_rates: [Int] = [6, 4, 2]

@@ -7,7 +7,7 @@ fn straight_down(board: Board) -> List<Board> { List<Board>.filled(60, board) }
 test "a ball lifts most from the middle of its track" {
   var oil = oiled_to(40)
   _ = oil.wear(straight_down(10))
-  expect List.filled_by(7, at => oil.at(0, at + 7)) == [1000, 978, 942, 920, 942, 978, 1000]
+  expect List.filled_by(7, at => oil.at(0, at + 7)) == [1000, 976, 936, 912, 936, 976, 1000]
 }
 
 test "a ball smears oil on the dry boards beyond, and only in its track" {

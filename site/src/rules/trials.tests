@@ -21,6 +21,17 @@ test "a fast ball with a little spin doesn't keep winning" {
   expect not Tally.of(pattern, line).keeps_winning()
 }
 
+test "the hooks whose drift Rex's smears come nearest to canceling don't keep winning" {
+  set_time_limit(180s)
+  (pattern, line) = each(
+    (Pattern.short, Shot { board: 15, angle: 214, speed: 20, spin: -475 }),
+    (Pattern.short, Shot { board: 17, angle: 240, speed: 20, spin: -500 }),
+    (Pattern.house, Shot { board: 16, angle: 208, speed: 20, spin: -500 }),
+  )
+
+  expect not Tally.of(pattern, line).keeps_winning()
+}
+
 test "each pattern's opening line strikes at least three times in four" {
   pattern = each(Pattern.house, Pattern.short, Pattern.long)
   expect 4 * strikes(pattern.tip, pattern.fresh()) >= 3 * racks
