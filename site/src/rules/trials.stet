@@ -37,7 +37,7 @@ pub fn played(pattern: Pattern, line: Shot, seed: Int, rival: Rival = :rex) -> G
   game
 }
 
-fn stubborn_shot(game: Game, line: Shot) -> Shot {
+pub fn stubborn_shot(game: Game, line: Shot) -> Shot {
   standing = game.side(:you).standing
   if standing.size == 10 { return line }
   front = pin.spot(standing.min() else panic("a spare needs a pin"))

@@ -110,10 +110,12 @@ pub fn final_score(yours: Int, rivals: Int, rival: Str) -> Text {
   if yours > rivals { "You win, {yours} to {rivals}" } else { "{rival} wins, {rivals} to {yours}" }
 }
 
+// As a line dries, its next ball typically hooks this many tenths of a board more than its last.
+const drift_to_come = 8
+
 // What to try with the next strike ball.
 pub fn advice(drift: Drift, bowled: Shot) -> Text {
-  is_far_off = drift.tenths().abs() >= 12
-  if bowled.spin.abs() < 150 and not is_far_off {
+  if bowled.spin.abs() < 150 and not drift.is_noticeable() {
     return "A straighter ball hardly feels the oil, but a hook strikes more often."
   }
 
@@ -121,8 +123,9 @@ pub fn advice(drift: Drift, bowled: Shot) -> Text {
     return "The pins knock aside a ball with so little spin for its speed. A stronger hook strikes more often."
   }
 
-  if is_far_off {
-    return "For a strike, aim the dots about {boards_roughly(-drift.tenths())} of the pocket, or move to boards that no ball has used."
+  expected = drift.tenths() + if bowled.spin < 0 { drift_to_come } else { -drift_to_come }
+  if expected.abs() >= 12 {
+    return "For a strike, aim the dots about {boards_roughly(-expected)} of the pocket, since the lane is still drying. Or move to boards that no ball has used."
   }
 
   "The pocket for this hook is near board {bowled.pocket().to_fixed(1)}."

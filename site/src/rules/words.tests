@@ -1,5 +1,6 @@
 import ./game { Game }
 import ./pattern { Pattern }
+import ./rival { Rival }
 import ./trials
 
 expect boards_roughly(-25) == "3 boards right" and boards_roughly(14) == "1 board left"
@@ -57,7 +58,9 @@ test "the coach says where to aim only if the ball has the spin to strike from t
   drifted = Drift { ..held, from_drying: 20 }
   fast = Shot { board: 20, angle: 0, speed: 22, spin: -350 }
   expect advice(held, fast) == "The pocket for this hook is near board 17.7."
-  expect advice(drifted, fast).starts_with("For a strike, aim the dots about 2 boards right")
+  expect advice(drifted, fast).starts_with("For a strike, aim the dots about 3 boards right")
+  expect advice(Drift { ..held, from_drying: -7 }, Shot { ..fast, spin: 350 })
+    .contains("2 boards left")
   expect advice(each(held, drifted), Shot { ..fast, spin: -325 })
     .starts_with("The pins knock aside")
   expect advice(drifted, Shot { ..fast, spin: -100 }).starts_with("The pins knock aside")
@@ -72,4 +75,36 @@ test "the weakest hooks that the coach sends to the pocket strike there at least
   expect hook.drives() and not Shot { ..hook, spin: spin.abs() - 25 }.drives()
   aimed = trials.aimed_at(hook.pocket(), hook, pattern)
   expect 2 * trials.strikes(aimed, pattern.fresh()) >= trials.racks
+}
+
+// The opening line, aimed where the coach's latest words say.
+fn coached_line(game: Game) -> Shot {
+  latest = game.latest_strike_ball(:you) else return game.pattern.tip
+  bowled = game.deliveries[latest].shot
+  said = advice(Drift.of(game, latest), bowled)
+  rest = said.strip_prefix("For a strike, aim the dots about ") else return bowled
+  [count, _, way, ..] = rest.split(' ').list() else panic("the advice has another form")
+  away = count.to_float() else panic("no figure")
+  trials.aimed_at(bowled.pocket() + if way == "left" { away } else { -away }, bowled, game.pattern)
+}
+
+test "following the coach scores well above ignoring the oil" {
+  set_time_limit(180s)
+  pattern = each(Pattern.house, Pattern.short, Pattern.long)
+  straight = Shot { board: 18, angle: 0, speed: 22, spin: 0 }
+  var lead = 0
+  for seed in 0..20 {
+    var game = Game(pattern, u32(seed))
+    while game.turn() is some(bowler) {
+      _ = game.bowl(match bowler {
+        :you => trials.stubborn_shot(game, coached_line(game))
+        :rival => Rival.rex.next_shot(game)
+      })
+    }
+
+    lead += game.side(:you).card.total()
+      - trials.played(pattern, straight, seed).side(:you).card.total()
+  }
+
+  expect lead / 20 >= 20
 }

@@ -32,6 +32,6 @@ test "a line that's never changed drifts left, and the coach says to aim right" 
   expect observation
     == "It reached board {(17.7 + drifted).to_fixed(1)}, where fresh oil would have taken it to board 17.7."
   expect advice.starts_with(
-    "For a strike, aim the dots about {drifted.round().to_fixed(0)} boards right of the pocket"
+    "For a strike, aim the dots about {(drifted + 0.8).round().to_fixed(0)} boards right of the pocket"
   )
 }
