@@ -1,5 +1,5 @@
 // Looks for a line that beats the oil, on every pattern. Run it after any change to the ball, the
-// pins or the oil, by `stet build slow/sweep.stet && tmp/sweep`.
+// pins, the oil or Rex, by `stet build slow/sweep.stet && tmp/sweep`.
 import parallel
 import /site/src/rules/ball { Run }
 import /site/src/rules/lane
