@@ -38,8 +38,21 @@ pub fn Card.new() -> Card { Card { balls: [], starts: [0] } }
 pub fn Card.frame(self) -> Size { @starts.size - 1 }
 
 pub fn Card.balls_in(self, frame: Size) -> [Pinfall] {
+  claim result
+    == if frame > @frame() { [] } else { frame_at_front(@balls[@starts[frame]..], frame) }
+
   start = @starts.get(frame) else @balls.size
   @balls[start..(@starts.get(frame + 1) else @balls.size)]
+}
+
+// Given a frame's balls and all those after them, a strike is a frame by itself until the tenth.
+spec fn frame_at_front(balls: [Pinfall], frame: Int) -> [Pinfall] {
+  if frame == tenth { return balls }
+  match balls {
+    [10, ..] => [10]
+    [first, second, ..] => [first, second]
+    else => balls
+  }
 }
 
 // How many pins stand for the next ball, which is 0 only when there's no ball left to bowl.
@@ -69,6 +82,11 @@ pub fn Card.record(edit self, pins: Pinfall) {
   // Points that have been written down never change.
   claim every frame in 0..frame_count {
     if (old self).points(frame) is some(points) { @points(frame) == points }
+  }
+
+  // Nor do the figures under the frames.
+  claim every frame in 0..frame_count {
+    if (old self).running_total(frame) is some(total) { @running_total(frame) == total }
   }
 
   ends_frame = pins == @standing() or @starts[@frame()] < @balls.size
@@ -110,12 +128,39 @@ pub fn Card.total(self, frames: Size = frame_count) -> Int {
 
 // The figure that's written under a frame, once it's known.
 pub fn Card.running_total(self, frame: Size) -> Int? {
+  claim result
+    == if @points(frame) is none {
+      none
+    } else {
+      range_list(0, frame + 1).sum(it => @points(it) else 0)
+    }
+
+  // A figure is never written while an earlier frame is still waiting, so it leaves nothing out.
+  claim if result is not none {
+    every earlier in 0..frame { @points(earlier) is not none }
+  }
+
+  // The figure under the tenth frame is the final score.
+  claim if @is_full() and frame == tenth { result == @total() }
+
   if frame < frame_count and @points(frame) is not none { @total(frames: frame + 1) } else { none }
 }
 
 pub fn Card.marks(self, frame: Size) -> List<Mark> {
+  spec balls = @balls_in(frame)
+  claim result.size == balls.size
+  claim every at in 0..balls.size { result[at] == mark_by_the_book(balls, at) }
+
   var marks = List<Mark>(), first_at_rack: Pinfall? = none
-  for pins in @balls_in(frame) {
+  for at, pins in @balls_in(frame) {
+    invariant marks.size == at
+      and every done in 0..at { marks[done] == mark_by_the_book(balls, done) }
+    invariant first_at_rack == match balls[..at] {
+      [first] | [10, first] | [10, 10, first] if first < 10 => some(first)
+      [first, _, last] if first < 10 and last < 10 => some(last)
+      else => none
+    }
+
     marks.push(match first_at_rack {
       none if pins == 10 => :strike
       some(first) if first + pins == 10 => :spare
@@ -126,6 +171,19 @@ pub fn Card.marks(self, frame: Size) -> List<Mark> {
   }
 
   marks
+}
+
+// Only the first ball at a rack can be a strike, and only the second a spare.
+spec fn mark_by_the_book(balls: [Pinfall], at: Int) -> Mark {
+  require 0 <= at < balls.size
+
+  match balls[..at + 1] {
+    [10] | [10, 10] | [10, 10, 10] => :strike
+    [first, _, 10] if first < 10 => :strike
+    [first, second] if first < 10 and first + second == 10 => :spare
+    [10, first, second] if first < 10 and first + second == 10 => :spare
+    else => :count(balls[at])
+  }
 }
 
 pub fn Mark.symbol(self) -> Text {
