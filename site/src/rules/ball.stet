@@ -34,6 +34,9 @@ const most_heft = 20.0
 pub type Grip = Int where 20 <= it <= 220
 
 pub fn grip_on(drops: Int) -> Grip {
+  claim if drops == 0 { result == 220 }
+  claim if drops >= full_coat { result == 20 }
+
   dryness = full_coat - drops.clamp(0, full_coat)
   20 + 200 * cube(dryness) / cube(full_coat)
 }
@@ -54,6 +57,8 @@ pub proof fn more_oil_never_grips_more(less: Int, more: Int) {
 pub data Ball { position: Vector, velocity: Vector, roll: Vector, heft: F64, grip: Grip = 20 }
 
 pub fn Ball.released(shot: Shot) -> Ball {
+  claim result.position.y == 0.0 and lane.is_on_board(result.position.x, shot.board)
+
   heading = (F64(shot.angle) / 100.0).to_radians()
   speed = F64(shot.speed) * inches_a_second_per_mph
   velocity = Vector { x: heading.sin(), y: heading.cos() } * speed
@@ -92,14 +97,59 @@ fn Ball.settle_in_gutter(edit self, seconds: F64) {
   @roll = @velocity
 }
 
+// `advance` in a form that a claim can call.
+pub fn Ball.advanced(self, oil: Oil, seconds: F64) -> Ball {
+  var next = self
+  next.advance(oil, seconds)
+  next
+}
+
+// Of all the oil, only what's beneath the ball has any effect on it.
+pub proof fn only_the_oil_beneath_matters(ball: Ball, oil: Oil, other: Oil, seconds: F64) {
+  require oil.beneath(ball.position) == other.beneath(ball.position)
+  claim identical(ball.advanced(oil, seconds), ball.advanced(other, seconds))
+}
+
+// Friction pushes a slipping ball toward its roll, by its grip times gravity. The push is less only
+// where less is enough to end the slip, which for a solid sphere is two sevenths of it.
+pub proof fn friction_is_the_grip(ball: Ball, oil: Oil, seconds: F64) {
+  require ball.is_in_range() and not ball.is_in_gutter() and 0.0 <= seconds <= tick
+  require (ball.roll - ball.velocity).length() >= 0.001
+
+  spec slip = ball.roll - ball.velocity
+  spec after = ball.advanced(oil, seconds)
+  spec grip = F64(grip_on(oil.beneath(ball.position))) / 1000.0
+  spec push = min(grip * 386.0 * seconds, slip.length() * 2.0 / 7.0)
+  claim (after.velocity.x - ball.velocity.x - push * slip.x / slip.length()).abs() <= 1e-9
+  claim (after.velocity.y - ball.velocity.y - push * slip.y / slip.length()).abs() <= 1e-9
+
+  // Its path follows the new velocity.
+  claim identical(after.position, ball.position + after.velocity * seconds)
+}
+
+// A proof about rounding needs some limit. This one is 57 mph, which no shot comes near.
+fn Ball.is_in_range(self) -> Bool {
+  @velocity.x.abs() <= 1000.0
+    and @velocity.y.abs() <= 1000.0
+    and @roll.x.abs() <= 1000.0
+    and @roll.y.abs() <= 1000.0
+}
+
 // A ball at each tick from the foul line to the pit, as it would go if there were no pins.
 pub type Run { pub readonly balls: List<Ball> }
   claim @balls.size >= 1
 
 pub fn Run.of(shot: Shot, oil: Oil) -> Run {
+  claim identical(result.balls[0], Ball.released(shot))
+  claim every next in 1..result.balls.size {
+    identical(result.balls[next], result.balls[next - 1].advanced(oil, tick))
+  }
+
   claim every next in 1..result.balls.size {
     result.balls[next].grip == grip_on(oil.beneath(result.balls[next - 1].position))
   }
+
+  claim not (result.balls[result.balls.size - 1].position.y < lane.pit_y)
 
   var ball = Ball.released(shot), balls: List<Ball> = [ball]
   while ball.position.y < lane.pit_y {
@@ -131,6 +181,15 @@ pub fn Run.entry_board(self) -> F64? {
 // The board under the ball at each foot, until it reaches the pins or drops into the gutter.
 pub fn Run.track(self) -> List<Board> {
   claim 1 <= result.size <= lane.feet
+
+  // The first foot goes by where the ball starts, and each other by where it is halfway along.
+  claim every foot, board in result {
+    x = @x_at(if foot == 0 { 0.0 } else { F64(foot) * 12.0 + 6.0 })
+    if x.abs() <= lane.half_width { lane.is_on_board(x, board) }
+  }
+
+  claim every foot in 1..result.size { not (@x_at(F64(foot) * 12.0 + 6.0).abs() > lane.half_width) }
+  claim result.size == lane.feet or @x_at(F64(result.size) * 12.0 + 6.0).abs() > lane.half_width
 
   var track: List<Board> = [lane.nearest_board(@x_at(0.0))]
   for foot in 1..lane.feet {

@@ -21,11 +21,37 @@ pub type Foot = Int where 0 <= it < feet
 
 pub fn x_of(board: F64) -> F64 { (20.0 - board) * board_width }
 pub fn board_at(x: F64) -> F64 { 20.0 - x / board_width }
-pub fn nearest_board(x: F64) -> Board { board_at(x).round().to_int_clamped(1, boards) }
+
+pub fn nearest_board(x: F64) -> Board {
+  claim if x.abs() <= half_width { is_on_board(x, result) }
+
+  board_at(x).round().to_int_clamped(1, boards)
+}
+
+// Room for rounding, in the claims.
+const hair = 1e-9
+
+// The 39 boards share the lane's 41.5 inches, counting from its right edge.
+pub spec fn is_on_board(x: F64, board: Board) -> Bool {
+  F64(board - 1) * (41.5 / 39.0) - hair <= 20.75 - x <= F64(board) * (41.5 / 39.0) + hair
+}
 
 // The square of one board by one foot that a place is in, if it's between the gutters and before
 // the pins.
 pub fn square_at(place: Vector) -> (Foot, Board)? {
+  claim if place.x.abs() <= half_width and 0.0 <= place.y <= head_pin_y - hair {
+    result is not none
+  }
+
+  claim if place.x.abs() > half_width or place.y >= head_pin_y { result is none }
+  claim if result is some((foot, _)) {
+    F64(foot) * 12.0 - hair <= place.y <= F64(foot + 1) * 12.0 + hair
+  }
+
+  claim if result is some((_, board)) and place.x.abs() <= half_width {
+    is_on_board(place.x, board)
+  }
+
   if place.x.abs() > half_width { return none }
   (try Foot.of(try (place.y / 12.0).floor().to_int()), nearest_board(place.x))
 }

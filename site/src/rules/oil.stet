@@ -27,7 +27,11 @@ pub fn Oil.laid(coat: fn(Foot, Board) -> Coat) -> Oil {
 
 fn index(foot: Foot, board: Board) -> Int { foot * boards + board - 1 }
 
-pub fn Oil.at(self, foot: Foot, board: Board) -> Int { @squares[index(foot, board)] }
+pub fn Oil.at(self, foot: Foot, board: Board) -> Int {
+  claim result == @squares[foot * boards + board - 1]
+
+  @squares[index(foot, board)]
+}
 
 pub fn Oil.total(self) -> Int { @squares.sum() }
 
@@ -36,6 +40,8 @@ pub spec fn Oil.amount(self) -> Int { @squares.sum() }
 
 // The gutters and the pin deck are dry.
 pub fn Oil.beneath(self, place: Vector) -> Int {
+  claim result == if lane.square_at(place) is some((foot, board)) { @at(foot, board) } else { 0 }
+
   (foot, board) = lane.square_at(place) else return 0
   @at(foot, board)
 }
