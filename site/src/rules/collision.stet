@@ -31,6 +31,8 @@ data Blow { point: Vector, impulse: Vector, glance: F64 }
 
 // Each of these returns the strength of the blow, which is 0 if there wasn't one.
 pub fn ball_and_pin(edit bowled: Ball, edit struck: Pin) -> F64 {
+  claim if (old bowled).is_in_gutter() { identical(struck, old struck) }
+
   if bowled.is_in_gutter() or not are_close(bowled.position, struck.position) { return 0.0 }
   Ball { position, velocity, heft, .. } = bowled
   body = Body { position, velocity, radius: ball.radius, give: 1.0 / heft }

@@ -27,6 +27,9 @@ const setting_error = 0.35
 pub data Deck { ball: Ball, pins: List<Pin>, clatter: F64 = 0.0 }
 
 pub fn rack(standing: [pin.Number], edit rng: random.Rng) -> List<Pin> {
+  claim result.map(it => it.number) == standing
+  claim every it in result { not it.has_fallen and it.tilt == 0.0 }
+
   standing.map(number => {
     error = Vector { x: rng.float() * 2.0 - 1.0, y: rng.float() * 2.0 - 1.0 } * setting_error
     Pin { number, position: pin.spot(number) + error }
@@ -38,6 +41,17 @@ pub type Crash { pub readonly decks: List<Deck> }
   claim @decks.size >= 1
 
 pub fn Crash.of(run: Run, pins: [Pin], oil: Oil) -> Crash {
+  // It starts from the run's own ball and the pins as they were set.
+  claim identical(result.decks[0].ball, run.balls[run.tick_at(arrival_y)])
+  claim identical(result.decks[0].pins, pins)
+
+  // No pin is added, lost or stood up again.
+  claim every next in 1..result.decks.size {
+    all_follow(result.decks[next].pins, result.decks[next - 1].pins)
+  }
+
+  claim every later in result.decks { all_follow(later.pins, pins) }
+
   var deck = Deck { ball: run.balls[run.tick_at(arrival_y)], pins }
   var decks: List<Deck> = [deck]
   while not deck.is_still() and decks.size < most_ticks {
@@ -49,7 +63,13 @@ pub fn Crash.of(run: Run, pins: [Pin], oil: Oil) -> Crash {
   Crash { decks }
 }
 
+spec fn all_follow(later: [Pin], earlier: [Pin]) -> Bool {
+  later.size == earlier.size and every at in 0..later.size { later[at].follows(earlier[at]) }
+}
+
 pub fn Crash.has_felled(self, number: pin.Number) -> Bool {
+  claim result == any it in @decks[@decks.size - 1].pins { it.number == number and it.has_fallen }
+
   @decks[@decks.size - 1].pins.any(it => it.number == number and it.has_fallen)
 }
 
@@ -62,6 +82,8 @@ fn Deck.is_still(self) -> Bool {
 }
 
 fn Deck.advance(edit self, oil: Oil, seconds: F64) {
+  claim all_follow(@pins, old @pins)
+
   @ball.velocity.y = max(@ball.velocity.y, least_pace)
   @ball.advance(oil, seconds)
   for edit it in @pins { it.advance(seconds) }

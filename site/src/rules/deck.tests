@@ -88,3 +88,42 @@ test "every ball that hits the head pin rolls on, and the deck comes to rest" (
   aimed = aim.through(place, bowled, Pattern.long.fresh())
   for next in 0..5 { expect comes_to_rest(aimed, Int(seed) + next) }
 }
+
+test "the pinsetter puts each pin within 0.35 inches of its spot, either way" {
+  var rng = random.new(1), errors = List<F64>()
+  for _ in 0..50 {
+    for it in rack(pin.all, edit rng) {
+      error = it.position - pin.spot(it.number)
+      errors.extend([error.x, error.y])
+    }
+  }
+
+  expect errors.all(error => error.abs() <= 0.35)
+  expect errors.any(error => error < -0.3) and errors.any(error => error > 0.3)
+}
+
+test "a ball that's in the gutter before the pins moves none of them" (shot: Shot, seed: u32) {
+  run = Run.of(shot, house)
+  if run.entry_board() is not none { return }
+  var rng = random.new(seed)
+  pins = rack(pin.all, edit rng)
+  for deck in Crash.of(run, pins, house).decks { expect deck.pins == pins }
+}
+
+test "a pin that's scored ends flat or in the pit, and any other upright on the deck" (
+  shot: Shot,
+  target: NearHeadPin,
+  seed: u32,
+) {
+  set_time_limit(120s)
+  place = Vector { x: lane.x_of(F64(target) / 10.0), y: lane.head_pin_y }
+  var rng = random.new(seed)
+  crash = Crash.of(Run.of(aim.through(place, shot, house), house), rack(pin.all, edit rng), house)
+  for it in crash.decks[crash.decks.size - 1].pins {
+    if crash.has_felled(it.number) {
+      expect it.tilt > 1.57 or it.position.y > 756.0
+    } else {
+      expect it.tilt == 0.0 and it.position.x.abs() <= 20.75 and it.position.y <= 756.0
+    }
+  }
+}

@@ -67,7 +67,16 @@ pub fn Pin.is_still(self) -> Bool {
   @is_in_pit() or (@velocity == Vector {} and @spin == 0.0 and (@tilt == flat or not @has_fallen))
 }
 
+// It's the same pin at a later time. It hasn't got up again, and hasn't leaned unless it has
+// fallen.
+pub spec fn Pin.follows(self, earlier: Pin) -> Bool {
+  @number == earlier.number
+    and (@has_fallen or (not earlier.has_fallen and identical(@tilt, earlier.tilt)))
+}
+
 pub fn Pin.advance(edit self, seconds: F64) {
+  claim @follows(old self)
+
   speed = @velocity.length()
   is_off_deck = @position.x.abs() > lane.half_width or @position.y > lane.pit_y
   if not @has_fallen and (speed > toppling_speed or is_off_deck) {
