@@ -2,6 +2,7 @@
 import random
 import ./ball { Run }
 import ./deck { Crash }
+import ./lane
 import ./oil { Oil }
 import ./pattern { Pattern }
 import ./pin { Pin }
@@ -29,7 +30,8 @@ fn Side.record(edit self, crash: Crash) {
   }
 }
 
-// A ball that has been bowled, with the oil and the pins as it found them.
+// A ball that has been bowled, with the oil and the pins as it found them. `carried_off` is the
+// drops that left the lane on it.
 pub data Delivery {
   bowler: Bowler,
   frame: Size,
@@ -38,6 +40,7 @@ pub data Delivery {
   rack: List<Pin>,
   left: List<pin.Number>,
   mark: Mark,
+  carried_off: Int,
 }
 
 pub fn Delivery.felled(self) -> Int { @rack.size - @left.size }
@@ -60,6 +63,8 @@ pub type Game {
       @deliveries[later].oil.amount() <= @deliveries[earlier].oil.amount()
     }
   }
+  // Every drop that was laid is on the lane, or left it on a ball.
+  claim @oil.amount() + @deliveries.sum(it => it.carried_off) == @pattern.fresh().amount()
 
 pub fn Game.new(pattern: Pattern, seed: u32) -> Game {
   Game { pattern, seed, oil: pattern.fresh(), deliveries: [], you: Side(), rival: Side() }
@@ -86,13 +91,39 @@ pub fn Game.latest_strike_ball(self, bowler: Bowler) -> Size? {
 // The pins that are set for the next ball. The seed places them, so a game can be bowled again
 // from its shots alone.
 pub fn Game.rack(self) -> List<Pin> {
+  claim result.map(it => it.number)
+    == if @turn() is some(bowler) { @side(bowler).standing } else { [] }
+  claim every it in result { not it.has_fallen and it.tilt == 0.0 }
+
   bowler = @turn() else return []
   var rng = random.stream(@seed, @deliveries.size)
   deck.rack(@side(bowler).standing, edit rng)
 }
 
+spec fn Game.latest(self) -> Delivery {
+  require @deliveries.size > 0
+
+  @deliveries[@deliveries.size - 1]
+}
+
 pub fn Game.bowl(edit self, shot: Shot) -> Film {
   require @turn() is not none
+
+  // The ball leaves as it was set, on the oil as it lies, and runs into the pins that were set.
+  claim identical(result.run, Run.of(shot, old @oil))
+  claim identical(result.crash, Crash.of(result.run, old @rack(), old @oil))
+  claim lane.is_on_board(result.run.balls[0].position.x, shot.board)
+
+  // It's added to the history just as it happened.
+  claim @deliveries.size == old @deliveries.size + 1
+  claim identical(@deliveries, old @deliveries + [@latest()])
+  claim @latest().bowler == old @turn()
+    and @latest().frame == (old self).side(@latest().bowler).card.frame()
+  claim @latest().shot == shot
+    and @latest().oil == Frozen.of(old @oil)
+    and identical(@latest().rack, old @rack())
+  claim @latest().left == (old self).side(@latest().bowler).standing
+    .filter(number => not result.crash.has_felled(number))
 
   // The ball's grip at each tick comes from the oil beneath it, as the earlier balls have left it.
   spec balls = result.run.balls
@@ -105,6 +136,19 @@ pub fn Game.bowl(edit self, shot: Shot) -> Film {
   claim @oil.amount() <= old @oil.amount()
   claim if any foot in 0..track.size { (old @oil).at(foot, track[foot]) > 0 } {
     @oil.amount() < old @oil.amount()
+  }
+
+  // The lane is worn along this ball's track, and every drop is accounted for.
+  claim @oil == (old @oil).worn(track)
+  claim @oil.amount() + @latest().carried_off == old @oil.amount()
+
+  // No oil moves toward the bowler, and none that's more than two boards from the track.
+  claim every end in 0..=@oil.squares.size {
+    @oil.squares[..end].sum() <= (old @oil).squares[..end].sum()
+  }
+
+  claim every at in 0..@oil.squares.size {
+    oil.is_on_track(at, track) or @oil.squares[at] == (old @oil).squares[at]
   }
 
   // Its bowler is credited with just the pins that fell, and the other with nothing.
@@ -122,9 +166,10 @@ pub fn Game.bowl(edit self, shot: Shot) -> Film {
   left = crash.survivors(@side(bowler).standing)
   if bowler == :you { @you.record(crash) } else { @rival.record(crash) }
   mark = @side(bowler).card.marks(frame).last() else panic("the ball wasn't recorded")
-  @deliveries.push(Delivery { bowler, frame, shot, oil: Frozen.of(@oil), rack, left, mark })
+  found = Frozen.of(@oil)
 
   // The ball never comes back to a square, so it's the same to move the oil once it has passed.
-  _ = @oil.wear(run.track())
+  carried_off = @oil.wear(run.track())
+  @deliveries.push(Delivery { bowler, frame, shot, oil: found, rack, left, mark, carried_off })
   Film { run, crash }
 }

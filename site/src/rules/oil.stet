@@ -90,6 +90,15 @@ pub fn Oil.wear(edit self, track: [Board]) -> Int {
   on_ball
 }
 
+// `wear` in a form that a claim can call.
+pub fn Oil.worn(self, track: [Board]) -> Oil {
+  require track.size <= feet
+
+  var next = self
+  _ = next.wear(track)
+  next
+}
+
 // The lane when the ball has passed over the squares before `next`, and carries `on_ball` drops.
 spec fn is_worn_to(next: Int, before: [Int], now: [Int], on_ball: Int) -> Bool {
   now.size == before.size
@@ -101,6 +110,6 @@ spec fn is_worn_to(next: Int, before: [Int], now: [Int], on_ball: Int) -> Bool {
     and (every end in next..=now.size { now[..end].sum() + on_ball == before[..end].sum() })
 }
 
-spec fn is_on_track(at: Int, track: [Board]) -> Bool {
+pub spec fn is_on_track(at: Int, track: [Board]) -> Bool {
   at / boards < track.size and (at % boards + 1 - track[at / boards]).abs() <= 2
 }
