@@ -14,13 +14,29 @@ pub type Bowler = you | rival
 // The card and the deck always agree about how many pins are standing.
 pub type Side { pub readonly card: Card, pub readonly standing: List<pin.Number> }
   claim @standing.size == @card.standing()
+  claim if @standing.size == 10 { @standing == pin.all }
 
 fn Side.new() -> Side { Side { card: Card(), standing: pin.all } }
 
-fn Side.record(edit self, crash: Crash) {
+fn Side.record(edit self, crash: Crash) -> Mark {
   require not @card.is_full()
   claim @card.balls == old @card.balls + [(old @standing).count(it => crash.has_felled(it))]
 
+  // A fallen pin stays down until the frame is over or the rack is cleared, and then all ten are
+  // set.
+  spec survivors = (old @standing).filter(number => not crash.has_felled(number))
+  claim @standing
+    == if @card.is_full() {
+      []
+    } else if survivors.is_empty() or not @card.is_mid_frame() {
+      pin.all
+    } else {
+      survivors
+    }
+
+  claim result.suits((old @standing).size, survivors.size)
+
+  frame = @card.frame()
   left = crash.survivors(@standing)
   @card.record(@standing.size - left.size)
   @standing = match @card.standing() {
@@ -28,6 +44,8 @@ fn Side.record(edit self, crash: Crash) {
     10 => pin.all
     else => left
   }
+
+  @card.marks(frame).last() else panic("the ball wasn't recorded")
 }
 
 // A ball that has been bowled, with the oil and the pins as it found them. `carried_off` is the
@@ -44,6 +62,11 @@ pub data Delivery {
 }
 
 pub fn Delivery.felled(self) -> Int { @rack.size - @left.size }
+
+// A game has twenty turns, each of which is one bowler's frame.
+spec fn Delivery.turn_number(self) -> Int {
+  2 * @frame + if @bowler == :you { 0 } else { 1 }
+}
 
 // All that happened to one ball, tick by tick, for the page to play back.
 pub data Film { run: Run, crash: Crash }
@@ -65,12 +88,49 @@ pub type Game {
   }
   // Every drop that was laid is on the lane, or left it on a ball.
   claim @oil.amount() + @deliveries.sum(it => it.carried_off) == @pattern.fresh().amount()
+  // The player finishes each frame before the rival starts it, and the rival before the next.
+  claim 0 <= @you.card.frames_done() - @rival.card.frames_done() <= 1
+  claim not if @you.card.frames_done() == @rival.card.frames_done() {
+    @rival.card.is_mid_frame()
+  } else {
+    @you.card.is_mid_frame()
+  }
+  claim every later in 0..@deliveries.size {
+    every earlier in 0..later {
+      @deliveries[earlier].turn_number() <= @deliveries[later].turn_number()
+    }
+  }
+  claim every it in @deliveries {
+    it.turn_number() <= @you.card.frames_done() + @rival.card.frames_done()
+  }
+  // A card has the pins that its own bowler's balls felled, and nothing else.
+  claim @you.card.balls == felled_by(:you, @deliveries)
+  claim @rival.card.balls == felled_by(:rival, @deliveries)
+
+spec fn felled_by(bowler: Bowler, deliveries: [Delivery]) -> [Int] {
+  opaque
+
+  deliveries.filter(it => it.bowler == bowler).map(it => it.rack.size - it.left.size)
+}
+
+proof fn felled_by_grows(earlier: [Delivery], last: Delivery) {
+  claim every who: Bowler {
+    felled_by(who, earlier + [last])
+      == felled_by(who, earlier)
+        + if last.bowler == who { [last.rack.size - last.left.size] } else { [] }
+  }
+}
 
 pub fn Game.new(pattern: Pattern, seed: u32) -> Game {
   Game { pattern, seed, oil: pattern.fresh(), deliveries: [], you: Side(), rival: Side() }
 }
 
 pub fn Game.side(self, bowler: Bowler) -> read Side {
+  claim result == match bowler {
+    :you => @you
+    :rival => @rival
+  }
+
   if bowler == :you { @you } else { @rival }
 }
 
@@ -78,6 +138,7 @@ pub fn Game.side(self, bowler: Bowler) -> read Side {
 pub fn Game.turn(self) -> Bowler? {
   claim (result is none) == (@you.card.is_full() and @rival.card.is_full())
   claim if result is some(bowler) { not @side(bowler).card.is_full() }
+  claim (result == Bowler.rival) == (@rival.card.frames_done() < @you.card.frames_done())
 
   if not @you.card.is_full() and @you.card.frame() <= @rival.card.frame() { return :you }
   if @rival.card.is_full() { none } else { :rival }
@@ -158,18 +219,27 @@ pub fn Game.bowl(edit self, shot: Shot) -> Film {
     @side(who).card.balls == before.card.balls + if old @turn() == who { [fell] } else { [] }
   }
 
+  claim @latest().mark.suits(@latest().rack.size, @latest().left.size)
+
+  // Its bowler next faces what it left, a new rack or nothing, and the other's pins are left alone.
+  claim [@latest().left, pin.all, []].has(@side(@latest().bowler).standing)
+  claim every who: Bowler { old @turn() == who or @side(who) == (old self).side(who) }
+
   bowler = @turn() else panic("the game is over")
   rack = @rack()
+  prove rack.size == @side(bowler).standing.size
   run = Run.of(shot, @oil)
   crash = Crash.of(run, rack, @oil)
   frame = @side(bowler).card.frame()
   left = crash.survivors(@side(bowler).standing)
-  if bowler == :you { @you.record(crash) } else { @rival.record(crash) }
-  mark = @side(bowler).card.marks(frame).last() else panic("the ball wasn't recorded")
+  edit side = if bowler == :you { @you } else { @rival }
+  mark = side.record(crash)
+  prove side.card.balls == (old self).side(bowler).card.balls + [rack.size - left.size]
   found = Frozen.of(@oil)
 
   // The ball never comes back to a square, so it's the same to move the oil once it has passed.
   carried_off = @oil.wear(run.track())
   @deliveries.push(Delivery { bowler, frame, shot, oil: found, rack, left, mark, carried_off })
+  proof felled_by_grows(old @deliveries, @deliveries[@deliveries.size - 1])
   Film { run, crash }
 }

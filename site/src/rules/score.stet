@@ -37,6 +37,13 @@ pub fn Card.new() -> Card { Card { balls: [], starts: [0] } }
 // The frame that's being bowled. It stays at the tenth once the card is full.
 pub fn Card.frame(self) -> Size { @starts.size - 1 }
 
+pub spec fn Card.frames_done(self) -> Int {
+  if @is_full() { frame_count } else { @frame() }
+}
+
+// Whether it has a ball in a frame that isn't done.
+pub spec fn Card.is_mid_frame(self) -> Bool { not @is_full() and @starts[@frame()] < @balls.size }
+
 pub fn Card.balls_in(self, frame: Size) -> [Pinfall] {
   claim result
     == if frame > @frame() { [] } else { frame_at_front(@balls[@starts[frame]..], frame) }
@@ -183,6 +190,15 @@ spec fn mark_by_the_book(balls: [Pinfall], at: Int) -> Mark {
     [first, second] if first < 10 and first + second == 10 => :spare
     [10, first, second] if first < 10 and first + second == 10 => :spare
     else => :count(balls[at])
+  }
+}
+
+// A ball that leaves nothing standing is a strike or a spare, and any other counts what fell.
+pub spec fn Mark.suits(self, stood: Int, left: Int) -> Bool {
+  match self {
+    :strike => left == 0 and stood == 10
+    :spare => left == 0
+    :count(pins) => left > 0 and pins == stood - left
   }
 }
 
