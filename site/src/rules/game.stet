@@ -106,6 +106,15 @@ pub type Game {
   // A card has the pins that its own bowler's balls felled, and nothing else.
   claim @you.card.balls == felled_by(:you, @deliveries)
   claim @rival.card.balls == felled_by(:rival, @deliveries)
+  // Nothing changes a game without adding a ball to it, or rewrites the balls that it has.
+  claim every method { identical(self, old self) or @goes_on_from(old self) }
+
+spec fn Game.goes_on_from(self, earlier: Game) -> Bool {
+  @pattern == earlier.pattern
+    and @seed == earlier.seed
+    and @deliveries.size > earlier.deliveries.size
+    and identical(@deliveries[..earlier.deliveries.size], earlier.deliveries[..])
+}
 
 spec fn felled_by(bowler: Bowler, deliveries: [Delivery]) -> [Int] {
   opaque
