@@ -25,9 +25,41 @@ test "Dot is the easiest to beat and Vera the hardest, on every pattern" {
   expect 110 < average(:dot, pattern) < average(:rex, pattern) < average(:vera, pattern) < 260
 }
 
-test "a player who never changes their line seldom beats Rex" {
+test "a player who bowls the opening line even at spares seldom beats Rex on House" {
   games = List.filled_by(12, seed => played(:rex, u32(seed)))
   expect games.count(game => game.side(:you).card.total() > game.side(:rival).card.total()) <= 2
+}
+
+// The player stays on the pattern's tip for each full rack, and aims spares as well as a rival
+// would with a steady hand.
+fn played_with_spares(pattern: Pattern, seed: u32) -> Game {
+  var game = Game(pattern, seed)
+  while game.turn() is some(bowler) {
+    standing = game.side(:you).standing
+    _ = game.bowl(match bowler {
+      :you if standing.size == 10 => pattern.tip
+      :you => spare_shot(standing, game)
+      :rival => Rival.rex.next_shot(game)
+    })
+  }
+
+  game
+}
+
+fn lead_after(game: Game, frames: Size) -> Int {
+  game.side(:you).card.total(frames: frames) - game.side(:rival).card.total(frames: frames)
+}
+
+test "with spares aimed, the opening line seldom outscores Rex in frames 6–10" {
+  set_time_limit(180s)
+  pattern = each(Pattern.house, Pattern.short, Pattern.long)
+  games = List.filled_by(trials.games, seed => played_with_spares(pattern, u32(seed)))
+  expect 3 * games.count(game => lead_after(game, 10) > lead_after(game, 5)) <= games.size
+
+  // On Short its early lead is usually enough to win, which README.md raises as a question.
+  if pattern != :short {
+    expect 2 * games.count(game => lead_after(game, 10) > 0) < games.size
+  }
 }
 
 test "a fast, straight ball loses to Rex more often than not" {

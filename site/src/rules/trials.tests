@@ -37,6 +37,13 @@ test "each pattern's opening line strikes at least three times in four" {
   expect 4 * strikes(pattern.tip, pattern.fresh()) >= 3 * racks
 }
 
+test "each opening line strikes at least half the time early on, and doesn't keep winning" {
+  set_time_limit(180s)
+  pattern = each(Pattern.house, Pattern.short, Pattern.long)
+  tally = Tally.of(pattern, pattern.tip)
+  expect 2 * tally.early >= tally.frames and not tally.keeps_winning()
+}
+
 test "a ball with no spin picks up the 10 pin, on fresh oil and in the tenth frame" {
   pattern = each(Pattern.house, Pattern.short, Pattern.long)
   tenth = played(pattern, pattern.tip, 1).deliveries.first_where(it => it.frame == 9)

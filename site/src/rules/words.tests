@@ -92,7 +92,7 @@ test "following the coach scores well above ignoring the oil" {
   set_time_limit(180s)
   pattern = each(Pattern.house, Pattern.short, Pattern.long)
   straight = Shot { board: 18, angle: 0, speed: 22, spin: 0 }
-  var lead = 0
+  var over_straight = 0, over_opening = 0
   for seed in 0..20 {
     var game = Game(pattern, u32(seed))
     while game.turn() is some(bowler) {
@@ -102,9 +102,10 @@ test "following the coach scores well above ignoring the oil" {
       })
     }
 
-    lead += game.side(:you).card.total()
-      - trials.played(pattern, straight, seed).side(:you).card.total()
+    coached = game.side(:you).card.total()
+    over_straight += coached - trials.played(pattern, straight, seed).side(:you).card.total()
+    over_opening += coached - trials.played(pattern, pattern.tip, seed).side(:you).card.total()
   }
 
-  expect lead / 20 >= 20
+  expect over_straight / 20 >= 20 and over_opening / 20 >= 20
 }
