@@ -38,6 +38,10 @@ pub fn open_stored(text: Str) -> BrowserTab {
   tab
 }
 
+pub fn stored_game(tab: BrowserTab) -> SavedGame? {
+  json.decode<Memory>(try tab.stored(:local, storage_key)).game
+}
+
 pub fn set_shot(tab: BrowserTab, board: Int, angle: Int, speed: Int, spin: Int) {
   for (label, amount) in [("Board", board), ("Angle", angle), ("Speed", speed), ("Spin", spin)] {
     tab.type(label, "{amount}")

@@ -1,6 +1,7 @@
 import test_tabs { becomes_true, css, wait }
 import ./helpers {
-  game_after, marks, open_alley, open_saved, open_stored, readings, set_shot, storage_key,
+  game_after, marks, open_alley, open_saved, open_stored, readings, running_totals, set_shot,
+  storage_key, stored_game,
 }
 
 with test_tabs
@@ -64,6 +65,48 @@ test "an older page's save gives a new game, and keeps the best score and the so
   expect marks(tab, "you")[0] == "–"
     and tab.is_visible("Your best: 164")
     and tab.is_visible("Unmute")
+}
+
+// A whole game, as the page saves it today. A change to the physics or the format that stops it
+// coming back would also end the game that any player has saved.
+const finished_save: Str = embed "finished_save.json"
+
+test "a game that was saved on an earlier visit comes back, with both cards as they were" {
+  tab = open_stored(finished_save)
+  expect marks(tab, "you").join(" ") == "X X 8/ 72 8/ 9/ 5/ 53 72 63"
+  expect running_totals(tab, "you") == [28, 48, 65, 74, 93, 108, 123, 131, 140, 149]
+  expect marks(tab, "rival").join(" ") == "X X X 9/ 9/ X X X 9/ 8/9"
+  expect running_totals(tab, "rival") == [30, 59, 79, 98, 118, 148, 177, 197, 215, 234]
+  expect tab.texts(css(".total")) == ["149", "234"] and tab.is_visible("Vera wins, 234 to 149")
+  expect tab.has_text(css(".review header"), "33 balls carried off 10% of the oil")
+}
+
+test "a save whose last ball left another pin gives a new game" {
+  tab = open_stored(finished_save.replace("[10]]", "[7]]"))
+  expect marks(tab, "you")[0] == "" and tab.is_enabled("Bowl") and tab.is_visible("Your best: 164")
+}
+
+test "the page bowls just the balls that the rules do, on the same oil, across reloads" {
+  set_time_limit(120s)
+  var expected = game_after(:long, 9, [])
+  tab = open_saved(expected, :dot)
+  for ball in 0..6 {
+    shot = Shot { board: 14 + ball, angle: 120, speed: 18, spin: -300 }
+    set_shot(tab, shot.board, shot.angle, shot.speed, shot.spin)
+    helpers.bowl(tab)
+    _ = expected.bowl(shot)
+    while expected.turn() == Bowler.rival { _ = expected.bowl(Rival.dot.next_shot(expected)) }
+    expect stored_game(tab) == SavedGame.of(expected, :dot)
+    if ball % 3 == 1 { tab.reload() }
+  }
+}
+
+test "a reload doesn't take back the rival's ball either" {
+  tab = open_saved(one_pin_a_frame(2), :dot)
+  wait(1500ms)
+  expect tab.is_visible("Dot is bowling") and marks(tab, "rival")[0] == ""
+  tab.reload()
+  expect marks(tab, "rival")[0] != ""
 }
 
 test "the game that replaces a save has its rival and its pattern" {
