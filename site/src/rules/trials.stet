@@ -81,12 +81,17 @@ pub fn strikes_over_a_third(line: Shot, oil: Oil) -> Bool {
 }
 
 pub fn keeps_winning(pattern: Pattern, line: Shot) -> Bool {
+  is_lasting(seed => played(pattern, line, seed))
+}
+
+// Whether the player keeps winning over the games that `play` makes from the seeds.
+fn is_lasting(play: fn(Int) -> Game) -> Bool {
   var tally = Tally {}
   for seed in 0..games {
     // Two thirds of a half is a third, so a line that ends below that has stopped winning.
     if is_clearly_under(0.5, tally.early, tally.frames) { return false }
     if is_clearly_under(1.0 / 3.0, tally.late, tally.frames) { return false }
-    tally.add(played(pattern, line, seed))
+    tally.add(play(seed))
   }
 
   tally.keeps_winning()

@@ -82,3 +82,46 @@ test "no line keeps winning if it's never changed" (pattern: Pattern, line: Shot
   set_time_limit(180s)
   expect not keeps_winning(pattern, near_pocket(line, miss, pattern))
 }
+
+// The two tests above would pass if their searches never found anything, so these give each search
+// something to find.
+test "the search for a line that strikes too often agrees with a full count" {
+  fresh = Pattern.house.fresh()
+  lines = List.filled_by(21, step => Pattern.house.tip.nudged(angle: 3 * (step - 10)))
+  found = lines.filter(line => strikes_over_a_third(line, fresh))
+  expect found == lines.filter(line => 3 * strikes(line, fresh) > racks)
+  expect 0 < found.size < lines.size
+}
+
+// The player sees the oil, and aims the opening line afresh at every full rack.
+fn played_by_a_seer(seed: Int) -> Game {
+  pocket = Vector { x: lane.x_of(lane.pocket), y: lane.head_pin_y }
+  var game = Game(:short, u32(seed))
+  while game.turn() is some(bowler) {
+    _ = game.bowl(match bowler {
+      :you => stubborn_shot(game, aim.through(pocket, Pattern.short.tip, game.oil))
+      :rival => Rival.rex.next_shot(game)
+    })
+  }
+
+  game
+}
+
+test "the search for a line that keeps winning finds a player who can see the oil" {
+  set_time_limit(180s)
+  expect is_lasting(seed => played_by_a_seer(seed))
+}
+
+test "a tally counts the player's first balls that left nothing, in frames 1–3 and 8–10" {
+  for seed in 0..10 {
+    game = played_by_a_seer(seed)
+    struck = List.filled_by(10, frame => {
+      game.deliveries.first_where(it => it.frame == frame)?.left.is_empty() == true
+    })
+
+    var tally = Tally { early: 10, late: 20, frames: 30 }
+    tally.add(game)
+    (early, late) = (struck[..3].count(it => it), struck[7..].count(it => it))
+    expect tally == Tally { early: 10 + early, late: 20 + late, frames: 33 }
+  }
+}
