@@ -135,3 +135,14 @@ test "a fallen pin reaches farther than one that stands" {
   (sliding.has_fallen, sliding.tilt) = (true, 1.57)
   expect two_pins(edit sliding, edit struck) > 0.0 and struck.velocity.x > 0.0
 }
+
+test "two pins that meet keep their momentum, and part" (bearing: u8, heading: u8, tilts: (Bool, Bool)) {
+  way = Vector { x: F64(bearing).cos(), y: F64(bearing).sin() }
+  var first = Pin { number: 1, position: Vector {}, velocity: way * 100.0, heading: F64(heading) }
+  var second = Pin { number: 2, position: way * 3.0, heading: F64(heading) }
+  if tilts.0 { (first.has_fallen, first.tilt) = (true, 0.2) }
+  if tilts.1 { (second.has_fallen, second.tilt) = (true, 0.2) }
+  expect two_pins(edit first, edit second) > 0.0
+  expect (first.velocity + second.velocity - way * 100.0).length() < 1e-9
+  expect two_pins(edit first, edit second) == 0.0
+}

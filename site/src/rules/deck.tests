@@ -127,3 +127,12 @@ test "a pin that's scored ends flat or in the pit, and any other upright on the 
     }
   }
 }
+
+test "with no pins in its way, the ball crosses the deck as its run does" (shot: Shot) {
+  run = Run.of(shot, house)
+  (from, decks) = (run.tick_at(arrival_y), Crash.of(run, [], house).decks)
+  if run.entry_board() is none or run.balls[run.balls.size - 1].is_in_gutter() { return }
+  for at, expected in run.balls[from..] {
+    expect (decks[at].ball.position - expected.position).length() < 0.25
+  }
+}

@@ -155,6 +155,14 @@ pub fn Game.turn(self) -> Bowler? {
 
 // The position among the deliveries of a bowler's latest ball at all ten pins.
 pub fn Game.latest_strike_ball(self, bowler: Bowler) -> Size? {
+  claim every at, it in @deliveries {
+    if it.bowler == bowler and it.rack.size == 10 { result is some(latest) and at <= latest }
+  }
+
+  claim if result is some(at) {
+    @deliveries[at].bowler == bowler and @deliveries[at].rack.size == 10
+  }
+
   @deliveries.find_last_where(it => it.bowler == bowler and it.rack.size == 10)
 }
 

@@ -59,3 +59,10 @@ test "in any game the turns go frame by frame, and the cards add up to the pins"
     expect game.side(bowler).card.balls.map(pins => Int(pins)) == felled
   }
 }
+
+test "the pinsetter places the pins afresh for each ball, and for each game" {
+  var game = Game(:house, 1)
+  for _ in 0..4 { _ = game.bowl(gutter_ball) }
+  racks = game.deliveries.map(it => it.rack) + [Game(:house, 2).rack()]
+  for at, rack in racks { expect not racks[..at].has(rack) }
+}
