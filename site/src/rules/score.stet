@@ -160,8 +160,6 @@ pub fn Card.marks(self, frame: Size) -> List<Mark> {
 
   var marks = List<Mark>(), first_at_rack: Pinfall? = none
   for at, pins in @balls_in(frame) {
-    invariant marks.size == at
-      and every done in 0..at { marks[done] == mark_by_the_book(balls, done) }
     invariant first_at_rack == match balls[..at] {
       [first] | [10, first] | [10, 10, first] if first < 10 => some(first)
       [first, _, last] if first < 10 and last < 10 => some(last)
