@@ -136,7 +136,11 @@ test "a fallen pin reaches farther than one that stands" {
   expect two_pins(edit sliding, edit struck) > 0.0 and struck.velocity.x > 0.0
 }
 
-test "two pins that meet keep their momentum, and part" (bearing: u8, heading: u8, tilts: (Bool, Bool)) {
+test "two pins that meet keep their momentum, and part" (
+  bearing: u8,
+  heading: u8,
+  tilts: (Bool, Bool),
+) {
   way = Vector { x: F64(bearing).cos(), y: F64(bearing).sin() }
   var first = Pin { number: 1, position: Vector {}, velocity: way * 100.0, heading: F64(heading) }
   var second = Pin { number: 2, position: way * 3.0, heading: F64(heading) }

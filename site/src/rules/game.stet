@@ -131,6 +131,9 @@ proof fn felled_by_grows(earlier: [Delivery], last: Delivery) {
 }
 
 pub fn Game.new(pattern: Pattern, seed: u32) -> Game {
+  claim result.pattern == pattern and result.seed == seed
+  claim result.oil == pattern.fresh() and result.deliveries.is_empty()
+
   Game { pattern, seed, oil: pattern.fresh(), deliveries: [], you: Side(), rival: Side() }
 }
 
