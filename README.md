@@ -7,6 +7,10 @@ Ten frames of bowling against a computer rival, on a lane whose invisible oil is
 
 It's written in Stet, whose pages are experimental. It needs Node 22.15 or later to build and Chromium to test, and has been tried only in Chromium.
 
+## An open question
+
+Should a player who never changes the opening line usually lose to Rex? On Short they usually win, if they aim their spares: see [No line wins all game](#no-line-wins-all-game). The brief asks only that the line stops working, which it does, so the balance is unchanged.
+
 ## How to play
 
 Choose a board, an angle, a speed and a spin, and press **Bowl**. Use the sliders, or drag the ball and then drag down the lane to aim. **How to play** lists the keys.
@@ -21,13 +25,19 @@ The dotted line shows where your shot would go on *fresh* oil, so the gap betwee
 
 | Rule | Proved | Only tested |
 |-|-|-|
-| Scores are exact | A frame's points are the rule book's, with a strike's and a spare's bonuses. They're from 0 to 30, and never change once they're written. The total is their sum. The tenth frame has a third ball just when it's earned. | The marks X, / and –, the running totals, the order of turns, and what the scoreboard shows |
-| They come from the pins that fell | Each ball adds to its bowler's card the number of standing pins that the deck reports as felled, and nothing to the other card. The card and the rack agree on how many pins stand. | The collisions, and that the pins reported as felled are those seen to topple |
-| Grip depends on the oil beneath the ball | At each step down the lane, the ball's grip is that of the oil beneath it, as the earlier balls have left it. More oil never gives more grip. | Finding the square that's beneath the ball, and how grip bends its path |
-| Every roll moves oil, the rival's too | A ball that meets any oil on its track takes some off the lane, whoever bowls it. Only squares within two boards of the track change, and oil never moves toward the bowler. | That the track follows the ball, and that some oil is smeared farther down |
-| Oil is never added during a game | The oil on the lane plus what left on the ball equals what was there before. No square has less than none, and no ball finds more oil on the lane than an earlier one did. | That the page goes on with the same game after a reload |
-| A reload never changes a ball | A saved game comes back only if each ball leaves the pins that were saved with it. That's checked each time the page opens. | That the right pins are saved, and that a game does come back, with the same marks and oil |
+| Scores are exact | A frame's points are the rule book's, with a strike's and a spare's bonuses, and are from 0 to 30. Each ball is marked as a strike, a spare or a count just as the book says. A running total adds up the frames so far, waits for all of them, and never changes once it's written. The last is the final score. The tenth frame has a third ball just when it's earned. | The symbols X, / and – for the marks, and what the scoreboard shows |
+| Turns go frame by frame | You finish each frame before the rival starts it, and the rival finishes it before you start the next. The game ends just when both cards are full. | That the page takes the turns |
+| Your ball leaves as you set it | The ball that's rolled is the shot that was given, from the foul line on its board, on the oil as it lies. That same ball meets the pins that were set for it, and the game's history records just that. | Its angle, speed and spin as it leaves, the tick at which the deck takes it over, and that the controls give the shot |
+| Scores come from the pins that fell | Each ball adds to its bowler's card the number of standing pins that have fallen when its crash ends, and nothing to the other card. The pins that it left are the next ball's rack, until the frame ends or the rack is cleared. In a crash no pin is added, lost or stood up again, and one that isn't scored never leans. A ball that's in the gutter strikes no pin. | The collisions and when a pin falls, since a deck where nothing fell would keep these claims. That a scored pin ends flat or in the pit, that the deck comes to rest, and that the film shows it |
+| Grip depends on the oil beneath the ball | At each step down the lane, the ball's grip is that of the square that it's on, as the earlier balls have left it, and no other oil affects the step. Grip runs from 0.22 on dry boards to 0.02 on a full coat, and more oil never gives more. Friction pushes a slipping ball toward its roll by that grip times gravity, or by less if less ends the slip, and its path follows. | That the ball stays under 57 mph, which the proof of the friction assumes. That proof also leaves out the gutter, and a slip of under 0.001 inches a second. How friction changes the roll, and the hook that all this adds up to |
+| Every roll moves oil, the rival's too | A ball that meets any oil on its track takes some off the lane, whoever bowls it. The track is the board that the ball is on at each foot, up to the pins or the gutter. Only squares within two boards of it change, and oil never moves toward the bowler. | Where the ball is between two ticks, which the track goes by. How much is lifted, and that some is smeared farther down |
+| Oil is never added during a game | After every ball, the oil on the lane plus what the balls have carried off equals what was laid. No square has less than none, and no ball finds more oil on the lane than an earlier one did. | The shapes of the patterns, and that the page goes on with the same game from ball to ball |
+| A reload never changes a ball | Any game that has been bowled comes back from its save as the very same game, with its shots, pins, scores and oil. Any other save comes back only with its own pattern, seed and shots, and only if each ball leaves the pins that were saved with it, which is checked each time the page opens. | The save's trip through JSON and the browser's storage, and that a ball is saved before it's shown. A kept save tests that a change to the code doesn't stop old games coming back |
 | A winning line stops working | Nothing | All of it, as below |
+
+The proofs are about the functions in site/src/rules/, and about calls that return. That no shot makes them panic or run forever is only tested. Bowling after the game is over, or recording more pins than stand, is refused by a check at run time wherever the compiler can't rule it out. Places and friction are proved to within a billionth, for rounding.
+
+A save doesn't hold the oil. So if a later version changes the physics and every ball still leaves the same pins, the game comes back with that version's oil.
 
 The rivals, the explanations and the drawings are only tested. The tests check when a sound starts, but nobody has listened to the sounds.
 
@@ -47,7 +57,17 @@ The tests try chosen lines and drawn ones. For the first two rules, slow/sweep.s
 | Hooks, both ways | 2, 8, 14, 20, 26, 32, 38 | 12, 15, 18, 20, 22 | Every 50 from 25 to 425, and 500 | Every 0.04° | 92,400, with the next row |
 | The hooks that come nearest to lasting | 10 to 18 | 19 to 22 | Every 25 from 400 to 500, to the left | Every 0.02° | |
 
-A straight line gets 200 racks. A hook gets 60 games, with spares shot straight from board 20, and each frame's first ball is counted. A line is dropped sooner once it's well under the limit, so there's a small chance of missing one that's just over it.
+A straight line gets 200 racks. A hook gets 60 games, with spares shot straight from board 20, and each frame's first ball is counted. A line is dropped sooner once it's well under the limit, so there's a small chance of missing one that's just over it. The tests also give each of the two searches something that it has to find.
+
+A line that stops working can still win the game on its early lead. This is the opening line, never changed, in 60 games against Rex, with spares aimed as a rival would aim them but with a steady hand:
+
+| Pattern | Games won | Games in which it outscores Rex in frames 6–10 |
+|-|-|-|
+| House | 26 | 10 |
+| Short | 38 | 12 |
+| Long | 13 | 3 |
+
+The tests hold the last column to a third of the games, and the games won on House and Long to under half. They also have the coach's advice beat the unchanged line by 20 pins a game on every pattern.
 
 ## Decisions where the brief is silent
 
