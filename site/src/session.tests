@@ -152,6 +152,25 @@ test "two tabs that bowl at once each keep their own game, and the later ball's 
   expect marks(first, "you")[0] == "–"
 }
 
+test "a tab that was left in the middle of a ball doesn't undo the game when it's next shown" {
+  set_time_limit(120s)
+  forgotten = open_saved(one_pin_a_frame(5), :dot)
+  forgotten.click("Bowl")
+  wait(1s)
+  forgotten.hide()
+
+  tab = open_alley()
+  expect becomes_true(20s, () => tab.is_enabled("Bowl"))
+  for _ in 0..4 { helpers.bowl(tab) }
+  (saved, cards) = (stored_game(tab), marks(tab, "you") + marks(tab, "rival"))
+  tab.close()
+
+  forgotten.show()
+  expect becomes_true(20s, () => forgotten.is_enabled("Bowl"))
+  expect stored_game(forgotten) == saved
+  expect marks(forgotten, "you") + marks(forgotten, "rival") == cards
+}
+
 test "a new game in the middle of a ball leaves nothing of the old one" {
   tab = open_alley()
   tab.click("Bowl")
