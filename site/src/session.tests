@@ -1,4 +1,4 @@
-import test_tabs { becomes_true, css, wait }
+import test_tabs { BrowserTab, becomes_true, css, wait }
 import ./helpers {
   game_after, marks, open_alley, open_saved, open_stored, readings, running_totals, set_shot,
   storage_key, stored_game,
@@ -169,6 +169,46 @@ test "a tab that was left in the middle of a ball doesn't undo the game when it'
   expect becomes_true(20s, () => forgotten.is_enabled("Bowl"))
   expect stored_game(forgotten) == saved
   expect marks(forgotten, "you") + marks(forgotten, "rival") == cards
+}
+
+// What a player does in a tab before going to the other one.
+type Visit = bowl_twice | bowl_and_leave | glance | watch | reload | new_game
+
+fn pay(visit: Visit, tab: BrowserTab) {
+  match visit {
+    :bowl_twice => for _ in 0..2 {
+      if tab.is_visible("Skip") { tab.click("Skip") }
+      expect becomes_true(2s, () => tab.is_enabled("Bowl"))
+      tab.click("Bowl")
+    }
+    :bowl_and_leave => if tab.is_enabled("Bowl") { tab.click("Bowl") }
+    :glance => wait(1s)
+    :watch => expect becomes_true(30s, () => tab.is_enabled("Bowl"))
+    :reload => tab.reload()
+    :new_game => {
+      tab.click("New game")
+      tab.click("Oil the lane")
+    }
+  }
+}
+
+test "whatever is done in two tabs, only New game takes a ball out of the save" (
+  visits: [Visit; 5],
+) {
+  set_time_limit(120s)
+  tabs = [open_saved(one_pin_a_frame(5), :dot), open_alley()]
+  for tab in tabs { tab.hide() }
+  for at, visit in visits {
+    tab = tabs[at % 2]
+    before = stored_game(tab) else panic("nothing is saved")
+    tab.show()
+    pay(visit, tab)
+    tab.hide()
+    after = stored_game(tab) else panic("the save has gone")
+    if visit == :new_game { continue }
+    expect after.seed == before.seed and after.shots.starts_with(before.shots)
+    if visit == :bowl_twice { expect after.shots.size > before.shots.size }
+  }
 }
 
 test "a new game in the middle of a ball leaves nothing of the old one" {
