@@ -80,7 +80,7 @@ The tests hold the last column to a third of the games, and the games won on Hou
 - A pin that slides but stays up is put back on its spot. A ball in the gutter fells nothing, and moves no more oil.
 - The total leaves out a frame that's still waiting for its bonus. A tie stays a tie.
 - You have one line for a full rack and another for spares.
-- The browser keeps the game, your best score and whether the sound is on. A ball is saved as it leaves your hand, so a reload can't take it back. If two tabs play at once, each has its own game, and the one that bowled last is kept.
+- The browser keeps the game, your best score and whether the sound is on. A ball is saved as it leaves your hand, so a reload can't take it back. All of its tabs show the same game. If one has fallen behind, it catches up and doesn't bowl.
 - A saved game is its shots and the pins that each one left. The shots are bowled again when the page opens, and the game comes back only if every ball leaves the same pins. Otherwise a new game opens, with the same rival and pattern, and your best score and sound setting are kept. That's what happens to a game saved before spin mattered to the pins, since those saves don't say which pins fell.
 
 ## The code

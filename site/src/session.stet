@@ -63,6 +63,25 @@ task resume {
   if @game.turn() == Bowler.rival { take_turns(none) }
 }
 
+// A browser has one game, which all of its tabs show.
+task follow_other_tabs {
+  run while not take_turns.running
+  restart on memory.game
+
+  // The rival's turn is left to the tab that's playing it.
+  if newer_game() is some(newer) and newer.turn() != Bowler.rival { catch_up(newer) }
+}
+
+fn newer_game() -> Game? {
+  if memory.has_newer_game { memory.game?.replayed() } else { none }
+}
+
+fn catch_up(newer: Game) {
+  memory.mark_game_seen()
+  (@game, @rival) = (newer, memory.game?.rival else @rival)
+  (@strike_line, @spare_line) = (last_strike_line(newer), shot.straight_ball)
+}
+
 task keep_score {
   run while @game.side(:you).card.is_full()
 
@@ -105,6 +124,12 @@ action take_turns(yours: Shot?) {
 }
 
 fn deliver(shot: Shot) {
+  // Saving this ball would undo what another tab has bowled.
+  if newer_game() is some(newer) {
+    catch_up(newer)
+    return
+  }
+
   var next = @game
   film = next.bowl(shot)
 

@@ -139,17 +139,51 @@ test "the game goes on when nothing can be saved" {
   expect marks(tab, "you")[0] == "X"
 }
 
-test "two tabs that bowl at once each keep their own game, and the later ball's is saved" {
+test "a game that outgrows the storage doesn't fall back to its last save" {
+  tab = open_saved(one_pin_a_frame(4), :dot)
+  tab.set_storage_full(true)
+  helpers.bowl_gutter_ball(tab)
+  tab.click("Mute")
+  for _ in 0..2 { helpers.bowl_gutter_ball(tab) }
+  expect marks(tab, "you")[..3] == ["1–", "––", "–"]
+}
+
+test "when two tabs bowl at once, the first ball counts and both show it" {
   set_time_limit(120s)
-  (first, second) = (open_alley(), open_alley())
-  set_shot(first, 1, 0, 12, 0)
-  set_shot(second, 1, 400, 22, 0)
+  (first, second) = (open_saved(one_pin_a_frame(1), :dot), open_alley())
+  set_shot(first, 1, 400, 22, 0)
+  set_shot(second, 20, 0, 18, 0)
   first.click("Bowl")
   second.click("Bowl")
-  expect becomes_true(20s, () => first.is_enabled("Bowl") and second.is_enabled("Bowl"))
-  expect marks(first, "you")[0] == "1" and marks(second, "you")[0] == "–"
+  expect becomes_true(30s, () => first.is_enabled("Bowl") and second.is_enabled("Bowl"))
+  expect marks(first, "you")[0] == "1–" and marks(first, "rival")[0] != ""
+  expect second.screen() == first.screen()
   first.reload()
-  expect marks(first, "you")[0] == "–"
+  expect second.screen() == first.screen()
+}
+
+test "an idle tab follows the game that's played in another, and a new game too" {
+  set_time_limit(120s)
+  (idle, tab) = (open_alley(), open_alley())
+  set_shot(tab, 1, 0, 12, 0)
+  for _ in 0..2 {
+    helpers.bowl(tab)
+    expect becomes_true(2s, () => idle.screen() == tab.screen())
+  }
+
+  tab.click("New game")
+  tab.click("Vera")
+  tab.click("Long")
+  tab.click("Oil the lane")
+  expect becomes_true(2s, () => idle.screen() == tab.screen())
+}
+
+test "muting in another tab leaves this one's line alone" {
+  (tab, other) = (open_saved(one_pin_a_frame(4), :dot), open_alley())
+  set_shot(tab, 12, 100, 20, -400)
+  other.click("Mute")
+  expect becomes_true(2s, () => tab.is_visible("Unmute"))
+  expect readings(tab) == ["12", "1.00° right", "20 mph", "400 rpm left"]
 }
 
 test "a tab that was left in the middle of a ball doesn't undo the game when it's next shown" {
@@ -192,13 +226,12 @@ fn pay(visit: Visit, tab: BrowserTab) {
   }
 }
 
-test "whatever is done in two tabs, only New game takes a ball out of the save" (
-  visits: [Visit; 5],
-) {
+test "whatever is done in two tabs, only New game takes a ball out of the save" {
   set_time_limit(120s)
+  (first, second) = (Visit.all[each(0..Visit.all.size)], Visit.all[each(0..Visit.all.size)])
   tabs = [open_saved(one_pin_a_frame(5), :dot), open_alley()]
   for tab in tabs { tab.hide() }
-  for at, visit in visits {
+  for at, visit in [first, second, :bowl_twice] {
     tab = tabs[at % 2]
     before = stored_game(tab) else panic("nothing is saved")
     tab.show()
