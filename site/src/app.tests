@@ -1,4 +1,4 @@
-import test_tabs { becomes_true, css, wait }
+import test_tabs { BrowserTab, becomes_true, css, wait }
 import ./helpers { bowl, game_after, open_alley, open_saved, readings, set_shot }
 import ./rules/shot
 
@@ -35,6 +35,24 @@ test "a ball waits while the tab is hidden" {
   tab.show()
   wait(500ms)
   expect tab.is_visible("Your ball") and tab.count(css(".callout p")) == 0
+}
+
+// The page is drawn again between the two presses, as it is for a person.
+fn click_twice(tab: BrowserTab, target: Str) {
+  tab.hover(target)
+  for _ in 0..2 {
+    tab.pointer_down()
+    tab.pointer_up()
+    wait(300ms)
+  }
+}
+
+test "a double click on Skip leaves the line alone" {
+  tab = open_alley()
+  tab.click("Bowl")
+  click_twice(tab, "Skip")
+  expect tab.is_enabled("Bowl")
+  expect readings(tab) == ["20", "2.20° right", "17 mph", "325 rpm left"]
 }
 
 test "muting is remembered" {
