@@ -55,6 +55,28 @@ test "a double click on Skip leaves the line alone" {
   expect readings(tab) == ["20", "2.20° right", "17 mph", "325 rpm left"]
 }
 
+test "a double click on a button that goes away does just what one click does" {
+  set_time_limit(120s)
+  (width, height) = each((1280, 800), (390, 800), (375, 667), (844, 390))
+  (opener, button) = each(
+    ("Bowl", "Skip"),
+    ("How to play", "Got it"),
+    ("New game", "Cancel"),
+    ("New game", "Oil the lane"),
+  )
+
+  screens = ["once", "twice"].map(browser => {
+    tab = open_saved(game_after(:house, 1, []), :rex, browser: browser)
+    tab.resize(width, height)
+    tab.click(opener)
+    if browser == "once" { tab.click(button) } else { click_twice(tab, button) }
+    wait(1s)
+    tab.screen()
+  })
+
+  expect screens[0] == screens[1]
+}
+
 test "muting is remembered" {
   tab = open_alley()
   tab.click("Mute")

@@ -26,12 +26,12 @@ pub fn game_after(pattern: Pattern, seed: u32, shots: [Shot]) -> Game {
   game
 }
 
-pub fn open_saved(game: Game, rival: Rival, best_score: Int? = none) -> BrowserTab {
-  open_stored(json.encode(Memory { game: SavedGame.of(game, rival), best_score }))
+pub fn open_saved(game: Game, rival: Rival, best_score: Int? = none, browser: Str = "tab") -> BrowserTab {
+  open_stored(json.encode(Memory { game: SavedGame.of(game, rival), best_score }), browser: browser)
 }
 
-pub fn open_stored(text: Str) -> BrowserTab {
-  tab = open_blank_tab()
+pub fn open_stored(text: Str, browser: Str = "tab") -> BrowserTab {
+  tab = open_blank_tab(browser: browser)
   tab.store(:local, storage_key, text)
   tab.visit("/")
   tab.set_frame_rate(4)
