@@ -8,6 +8,7 @@ import ./views/help { Help }
 import ./views/new_game { NewGame }
 import ./views/review { Review }
 import ./views/scoreboard { Scoreboard }
+import ./views/shield { Shield }
 import ./views/stage { Stage }
 
 view Page() {
@@ -39,6 +40,7 @@ view Page() {
     }
     if @is_choosing { <NewGame on.close={close_dialogs()}/> }
     if @is_helping { <Help on.close={close_dialogs()}/> }
+    <Shield/>
   </main>
 }
 

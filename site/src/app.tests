@@ -1,4 +1,4 @@
-import test_tabs { BrowserTab, becomes_true, css, wait }
+import test_tabs { BrowserTab, becomes_true, css, role, wait }
 import ./helpers { bowl, game_after, open_alley, open_saved, readings, set_shot }
 import ./rules/shot
 
@@ -75,6 +75,22 @@ test "a double click on a button that goes away does just what one click does" {
   })
 
   expect screens[0] == screens[1]
+}
+
+test "a click outside a dialog closes it, and the lane can be clicked there a moment later" {
+  tab = open_alley()
+  tab.point_at(css("#lane"), 100.0, 250.0)
+  tab.press_in(each("How to play", "New game"), "enter")
+  expect tab.count(role(:dialog)) == 1
+  for pause in [300ms, 300ms, 0ms] {
+    expect tab.value("Angle") == "220"
+    tab.pointer_down()
+    tab.pointer_up()
+    wait(pause)
+    expect tab.count(role(:dialog)) == 0
+  }
+
+  expect tab.value("Angle") != "220"
 }
 
 test "muting is remembered" {

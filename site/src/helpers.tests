@@ -26,7 +26,12 @@ pub fn game_after(pattern: Pattern, seed: u32, shots: [Shot]) -> Game {
   game
 }
 
-pub fn open_saved(game: Game, rival: Rival, best_score: Int? = none, browser: Str = "tab") -> BrowserTab {
+pub fn open_saved(
+  game: Game,
+  rival: Rival,
+  best_score: Int? = none,
+  browser: Str = "tab",
+) -> BrowserTab {
   open_stored(json.encode(Memory { game: SavedGame.of(game, rival), best_score }), browser: browser)
 }
 

@@ -1,9 +1,10 @@
 import widgets/dialog
 import widgets/shortcuts
 import /site/src/keys
+import ./shield
 
 pub view Help(on.close) {
-  <dialog.Dialog aria-label="How to play" on.close={on.close()}>
+  <dialog.Dialog aria-label="How to play" on.close={on.close()} on.click={shield.raise(event)}>
     <div class="help">
       <h2 tabindex="-1" autofocus>"How to play"</h2>
       <p>

@@ -3,6 +3,7 @@ import widgets/dialog
 import /site/src/rules/pattern { Pattern }
 import /site/src/rules/rival { Rival }
 import /site/src/session
+import ./shield
 
 pub view NewGame(on.close) {
   var rival = session.rival
@@ -10,7 +11,7 @@ pub view NewGame(on.close) {
 
   live is_under_way = session.is_busy or not (session.is_over or session.game.deliveries.is_empty())
 
-  <dialog.Dialog aria-label="New game" on.close={on.close()}>
+  <dialog.Dialog aria-label="New game" on.close={on.close()} on.click={shield.raise(event)}>
     <form
       on.submit={
         session.start(@pattern, @rival)

@@ -12,6 +12,7 @@ import /site/src/rules/game { Bowler }
 import /site/src/rules/words
 import /site/src/session
 import ./deck_map { DeckMap }
+import ./shield
 
 live guide = playback.line_of(session.guide)
 
@@ -61,7 +62,13 @@ pub view Stage() {
       if session.playing is some(shown) { <Callout number={shown.number}/> }
     </div>
     if session.is_busy {
-      <button class="skip small" on.click={session.skip()}>
+      <button
+        class="skip small"
+        on.click={
+          session.skip()
+          shield.raise(event)
+        }
+      >
         "Skip"
         <Icon name={icons.fast_forward}/>
       </button>
