@@ -92,3 +92,19 @@ test "the same seed gives the same game, and another gives a different one" {
   expect played(:rex, 5).deliveries == played(:rex, 5).deliveries
   expect played(:rex, 5).oil != played(:rex, 6).oil
 }
+
+test "Vera doesn't follow a line along the edge into the gutter" {
+  var game = Game(:house, 1)
+  line = trials.aimed_at(17.7, Shot { board: 4, angle: 0, speed: 18, spin: -275 }, :house)
+  while game.turn() is some(bowler) {
+    shot = if bowler == :you {
+      trials.stubborn_shot(game, line)
+    } else {
+      Rival.vera.next_shot(game)
+    }
+
+    is_her_strike_ball = bowler == :rival and game.rack().size == 10
+    run = game.bowl(shot).run
+    if is_her_strike_ball { expect run.entry_board() is not none }
+  }
+}
