@@ -1,3 +1,4 @@
+import ./ball { Run }
 import ./game { Bowler }
 import ./pattern { Pattern }
 import ./trials
@@ -106,5 +107,30 @@ test "Vera doesn't follow a line along the edge into the gutter" {
     is_her_strike_ball = bowler == :rival and game.rack().size == 10
     run = game.bowl(shot).run
     if is_her_strike_ball { expect run.entry_board() is not none }
+  }
+}
+
+// The lines that Vera might borrow.
+type StrongSpin = Int where 250 <= it <= 500
+
+test "whatever line the player bowls, a rival aims each full rack's ball at the pocket" (
+  pattern: Pattern,
+  style: Shot,
+  spin: StrongSpin,
+  seed: u32,
+) {
+  set_time_limit(120s)
+  rival = each(Rival.dot, Rival.rex, Rival.vera)
+  hook = Shot { ..style, spin: if style.spin > 0 { spin } else { -spin } }
+  line = trials.aimed_at(hook.pocket(), hook, pattern)
+  var game = Game(pattern, seed)
+  while game.turn() is some(bowler) {
+    if bowler == :rival and game.rack().size == 10 {
+      planned = rival.strike_shot(game)
+      reached = Run.of(planned, rival.remembered_oil(game)).entry_board()
+      expect reached is some(board) and board.is_near(planned.pocket(), 1.0)
+    }
+
+    _ = game.bowl(if bowler == :you { line } else { rival.next_shot(game) })
   }
 }
