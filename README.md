@@ -76,7 +76,7 @@ The tests hold the last column to a third of the games, and the games won on Hou
 - The coach says where to aim only if your ball has at least 15 rpm for each mph, and allows for the next ball drifting a little more. Vera won't borrow a weaker hook than that.
 - A ball is wiped between rolls, so the oil that it carries off never comes back. A square can gain oil from a smear, but the lane as a whole can't.
 - Boards are counted from the right, as bowlers count them. Drift is measured level with the head pin, where a ball in the gutter counts as being at the lane's edge.
-- The rivals aim from the real oil: Dot as it was four balls ago, Rex two, and Vera as it is now.
+- The rivals aim from the real oil: Dot as it was four balls ago, Rex two, and Vera as it is now. If a line can't reach the pocket any more, they move their feet, or else fall back on the pattern's opening line.
 - A pin that slides but stays up is put back on its spot. A ball in the gutter fells nothing, and moves no more oil.
 - The total leaves out a frame that's still waiting for its bonus. A tie stays a tie.
 - You have one line for a full rack and another for spares.

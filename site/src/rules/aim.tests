@@ -17,3 +17,9 @@ test "a place that's out of reach gets the widest angle" {
   aimed = through(Vector { x: -20.0, y: 24.0 }, shot.straight_ball, Pattern.house.fresh())
   expect aimed.angle == -400
 }
+
+test "a board that's out of a shot's reach gets no aim" {
+  (fresh, tip) = (Pattern.house.fresh(), Pattern.house.tip)
+  expect at_board(17.7, Shot { ..tip, angle: 0 }, fresh) == tip
+  expect at_board(each(-1.0, 3.0, 41.0), tip, fresh) is none
+}

@@ -4,7 +4,6 @@ import json { Json }
 import random
 import ./aim
 import ./game { Game }
-import ./lane
 import ./oil { Oil }
 import ./pin
 import ./shot { Shot }
@@ -39,19 +38,24 @@ pub fn Rival.next_shot(self, game: Game) -> Shot {
   planned.nudged(angle: stray.round().to_int_clamped(-100, 100))
 }
 
+// If their own line can't reach the pocket any more, they fall back on the pattern's tip.
 fn Rival.strike_shot(self, game: Game) -> Shot {
-  style = @style(game)
-  target = Vector { x: lane.x_of(style.pocket()), y: lane.head_pin_y }
-  oil = @remembered_oil(game)
+  (oil, tip) = (@remembered_oil(game), game.pattern.tip)
+  line_to_pocket(@style(game), oil) else line_to_pocket(tip, oil) else tip
+}
 
-  // When a line needs too much angle, they move their feet toward the side that it hooks to.
-  var planned = aim.through(target, style, oil)
-  for _ in 0..4 {
-    if planned.angle.abs() <= comfortable_angle { break }
-    planned = aim.through(target, planned.nudged(board: if style.spin > 0 { -3 } else { 3 }), oil)
+// When a line needs too much angle, or can't get there at all, they move their feet toward the side
+// that it hooks to.
+fn line_to_pocket(style: Shot, oil: Oil) -> Shot? {
+  var found: Shot? = none
+  for moves in 0..=4 {
+    stance = style.nudged(board: moves * if style.spin > 0 { -3 } else { 3 })
+    aimed = aim.at_board(style.pocket(), stance, oil) else continue
+    found = aimed
+    if aimed.angle.abs() <= comfortable_angle { break }
   }
 
-  planned
+  found
 }
 
 fn Rival.style(self, game: Game) -> Shot {
