@@ -1,5 +1,6 @@
 import test_tabs { BrowserTab, css }
-import /site/src/helpers { bowl, bowl_gutter_ball, open_alley, set_shot }
+import /site/src/helpers { bowl, bowl_gutter_ball, game_after, open_alley, open_saved, set_shot }
+import /site/src/rules/pattern { Pattern }
 
 with test_tabs
 
@@ -34,4 +35,10 @@ test "a line that's never changed drifts left, and the coach says to aim right" 
   expect advice.starts_with(
     "For a strike, aim the dots about {(drifted + 0.8).round().to_fixed(0)} boards right of the pocket"
   )
+}
+
+test "the coach doesn't send the dots off the lane once a line has dried out" {
+  tab = open_saved(game_after(:house, 2, List.filled(28, Pattern.house.tip)), :rex)
+  expect coach(tab)[1] == "Drifted 21.8 boards left"
+  expect not coach(tab)[3].contains("aim the dots about")
 }
