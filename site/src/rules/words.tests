@@ -1,3 +1,4 @@
+import ./ball { Run }
 import ./game { Game }
 import ./pattern { Pattern }
 import ./rival { Rival }
@@ -77,15 +78,40 @@ test "the weakest hooks that the coach sends to the pocket strike there at least
   expect 2 * trials.strikes(aimed, pattern.fresh()) >= trials.racks
 }
 
+// The board that the coach says to aim the dots at after a ball, if it names one.
+fn advised_board(game: Game, number: Size) -> F64? {
+  bowled = game.deliveries[number].shot
+  said = advice(Drift.of(game, number), bowled)
+  rest = try said.strip_prefix("For a strike, aim the dots about ")
+  [count, _, way, ..] = rest.split(' ').list() else panic("the advice has another form")
+  away = count.to_float() else panic("no figure")
+  bowled.pocket() + if way == "left" { away } else { -away }
+}
+
+test "wherever the coach says to aim the dots, some angle takes them there" (
+  pattern: Pattern,
+  style: Shot,
+  seed: u32,
+) {
+  set_time_limit(120s)
+  line = each(pattern.tip, trials.aimed_at(style.pocket(), style, pattern))
+  (game, fresh) = (trials.played(pattern, line, seed), pattern.fresh())
+  reached = List
+    .filled_by(401, step => Run.of(Shot { ..line, angle: 2 * step - 400 }, fresh))
+    .filter_map(run => run.entry_board())
+
+  for number, delivery in game.deliveries {
+    if delivery.bowler == :rival or delivery.rack.size < 10 { continue }
+    advised = advised_board(game, number) else continue
+    expect reached.any(board => board.is_near(advised, 1.0))
+  }
+}
+
 // The opening line, aimed where the coach's latest words say.
 fn coached_line(game: Game) -> Shot {
   latest = game.latest_strike_ball(:you) else return game.pattern.tip
   bowled = game.deliveries[latest].shot
-  said = advice(Drift.of(game, latest), bowled)
-  rest = said.strip_prefix("For a strike, aim the dots about ") else return bowled
-  [count, _, way, ..] = rest.split(' ').list() else panic("the advice has another form")
-  away = count.to_float() else panic("no figure")
-  trials.aimed_at(bowled.pocket() + if way == "left" { away } else { -away }, bowled, game.pattern)
+  trials.aimed_at(advised_board(game, latest) else return bowled, bowled, game.pattern)
 }
 
 test "following the coach scores well above ignoring the oil" {
