@@ -1,6 +1,8 @@
 // How shots and their results are put into words.
+import ./aim
 import ./drift { Drift }
 import ./game { Delivery }
+import ./oil { Oil }
 import ./pin
 import ./shot { Shot }
 
@@ -113,8 +115,8 @@ pub fn final_score(yours: Int, rivals: Int, rival: Str) -> Text {
 // As a line dries, its next ball typically hooks this many tenths of a board more than its last.
 const drift_to_come = 8
 
-// What to try with the next strike ball.
-pub fn advice(drift: Drift, bowled: Shot) -> Text {
+// What to try with the next strike ball. The dots show its line on `fresh` oil.
+pub fn advice(drift: Drift, bowled: Shot, fresh: Oil) -> Text {
   if bowled.spin.abs() < 150 and not drift.is_noticeable() {
     return "A straighter ball hardly feels the oil, but a hook strikes more often."
   }
@@ -124,13 +126,19 @@ pub fn advice(drift: Drift, bowled: Shot) -> Text {
   }
 
   expected = drift.tenths() + if bowled.spin < 0 { drift_to_come } else { -drift_to_come }
-  if expected.abs() >= 12 {
-    return "For a strike, aim the dots about {boards_roughly(-expected)} of the pocket, since the lane is still drying. Or move to boards that no ball has used."
+  if expected.abs() < 12 {
+    return "The pocket for this hook is near board {bowled.pocket().to_fixed(1)}."
   }
 
-  "The pocket for this hook is near board {bowled.pocket().to_fixed(1)}."
+  allowance = whole_boards(-expected)
+  way = side(allowance > 0)
+  if aim.at_board(bowled.pocket() + F64(allowance), bowled, fresh) is none {
+    return "This line can't be aimed far enough {way} to allow for the drift. Move to boards that no ball has used."
+  }
+
+  "For a strike, aim the dots about {allowance.abs().with_noun("board", "boards")} {way} of the pocket, since the lane is still drying. Or move to boards that no ball has used."
 }
 
-fn boards_roughly(tenths: Int) -> Text {
-  "{((tenths.abs() + 5) / 10).with_noun("board", "boards")} {side(tenths > 0)}"
+fn whole_boards(tenths: Int) -> Int {
+  (tenths + if tenths < 0 { -5 } else { 5 }) / 10
 }

@@ -4,7 +4,7 @@ import ./pattern { Pattern }
 import ./rival { Rival }
 import ./trials
 
-expect boards_roughly(-25) == "3 boards right" and boards_roughly(14) == "1 board left"
+expect whole_boards(-25) == -3 and whole_boards(14) == 1
 expect boards(23) == "2.3 boards left" and boards(-5) == "0.5 boards right"
 expect angle(-105) == "1.05° left" and angle(2) == "0.02° right" and angle(0) == "Straight"
 expect spin(-325) == "325 rpm left" and spin(25) == "25 rpm right" and spin(0) == "None"
@@ -56,16 +56,19 @@ test "the result on fresh oil is told apart from what happened" {
 
 test "the coach says where to aim only if the ball has the spin to strike from there" {
   (_, held) = opener()
+  fresh = Pattern.house.fresh()
   drifted = Drift { ..held, from_drying: 20 }
   fast = Shot { board: 20, angle: 0, speed: 22, spin: -350 }
-  expect advice(held, fast) == "The pocket for this hook is near board 17.7."
-  expect advice(drifted, fast).starts_with("For a strike, aim the dots about 3 boards right")
-  expect advice(Drift { ..held, from_drying: -7 }, Shot { ..fast, spin: 350 })
+  expect advice(held, fast, fresh) == "The pocket for this hook is near board 17.7."
+  expect advice(drifted, fast, fresh).starts_with("For a strike, aim the dots about 3 boards right")
+  expect advice(Drift { ..held, from_drying: -7 }, Shot { ..fast, spin: 350 }, fresh)
     .contains("2 boards left")
-  expect advice(each(held, drifted), Shot { ..fast, spin: -325 })
+  expect advice(Drift { ..held, from_drying: 5 }, fast, fresh).contains("about 1 board right")
+  expect advice(each(held, drifted), Shot { ..fast, spin: -325 }, fresh)
     .starts_with("The pins knock aside")
-  expect advice(drifted, Shot { ..fast, spin: -100 }).starts_with("The pins knock aside")
-  expect advice(held, Shot { ..fast, spin: -100 }).starts_with("A straighter ball hardly feels")
+  expect advice(drifted, Shot { ..fast, spin: -100 }, fresh).starts_with("The pins knock aside")
+  expect advice(held, Shot { ..fast, spin: -100 }, fresh)
+    .starts_with("A straighter ball hardly feels")
 }
 
 test "the weakest hooks that the coach sends to the pocket strike there at least half the time" {
@@ -81,7 +84,7 @@ test "the weakest hooks that the coach sends to the pocket strike there at least
 // The board that the coach says to aim the dots at after a ball, if it names one.
 fn advised_board(game: Game, number: Size) -> F64? {
   bowled = game.deliveries[number].shot
-  said = advice(Drift.of(game, number), bowled)
+  said = advice(Drift.of(game, number), bowled, game.pattern.fresh())
   rest = try said.strip_prefix("For a strike, aim the dots about ")
   [count, _, way, ..] = rest.split(' ').list() else panic("the advice has another form")
   away = count.to_float() else panic("no figure")
@@ -102,8 +105,17 @@ test "wherever the coach says to aim the dots, some angle takes them there" (
 
   for number, delivery in game.deliveries {
     if delivery.bowler == :rival or delivery.rack.size < 10 { continue }
-    advised = advised_board(game, number) else continue
-    expect reached.any(board => board.is_near(advised, 1.0))
+    if advised_board(game, number) is some(advised) {
+      expect reached.any(board => board.is_near(advised, 1.0))
+    }
+
+    // Nor does it give up on a line that has a board or two to spare on each side.
+    drift = Drift.of(game, number)
+    if advice(drift, line, fresh).starts_with("This line can't be aimed") {
+      needed = line.pocket() - F64(drift.tenths()) / 10.0
+      expect reached.all(board => board > needed - 2.0)
+        or reached.all(board => board < needed + 2.0)
+    }
   }
 }
 

@@ -24,5 +24,5 @@ view LastBall(delivery: Delivery, drift: Drift) {
   <small>"Frame {delivery.frame + 1}: {words.outcome_and_leave(delivery)}"</small>
   <h2 class.drifted={drift.is_noticeable()}>{words.verdict(drift)}</h2>
   <p>{words.observation(drift)}</p>
-  <p class="advice">{words.advice(drift, delivery.shot)}</p>
+  <p class="advice">{words.advice(drift, delivery.shot, session.fresh_oil)}</p>
 }

@@ -26,7 +26,7 @@ test "the coach tells a fast ball with a weak hook that it needs more spin" {
 test "a line that's never changed drifts left, and the coach says to aim right" {
   set_time_limit(120s)
   tab = open_alley()
-  while not tab.has_text(css(".coach"), "Frame 8") { bowl(tab) }
+  while not tab.has_text(css(".coach"), "Frame 6") { bowl(tab) }
   [_, verdict, observation, advice] = coach(tab) else panic("the coach has another form")
   drifted = verdict.split(' ').list()[1].to_float() else panic("no figure")
   expect verdict.ends_with("boards left") and drifted > 3.0
@@ -35,10 +35,15 @@ test "a line that's never changed drifts left, and the coach says to aim right" 
   expect advice.starts_with(
     "For a strike, aim the dots about {(drifted + 0.8).round().to_fixed(0)} boards right of the pocket"
   )
+
+  // The gutter keeps this hook's dots from ending much farther right.
+  while not tab.has_text(css(".coach"), "Frame 8") { bowl(tab) }
+  expect coach(tab)[3].starts_with("This line can't be aimed far enough right")
 }
 
 test "the coach doesn't send the dots off the lane once a line has dried out" {
   tab = open_saved(game_after(:house, 2, List.filled(28, Pattern.house.tip)), :rex)
   expect coach(tab)[1] == "Drifted 21.8 boards left"
-  expect not coach(tab)[3].contains("aim the dots about")
+  expect coach(tab)[3]
+    == "This line can't be aimed far enough right to allow for the drift. Move to boards that no ball has used."
 }
