@@ -47,6 +47,13 @@ test "a ball on fresh oil has nothing to explain" {
   expect explanation(drift, delivery, "Rex") == ["Its track was as good as fresh."]
 }
 
+test "a track that's smeared but hardly dried isn't called fresh" {
+  game = trials.played(:house, Pattern.house.tip, 12)
+  (rexs, drift) = (game.deliveries[1], Drift.of(game, 1))
+  expect verdict(drift) == "Drifted 0.7 boards right"
+  expect not explanation(drift, rexs, "Rex")[0].contains("fresh")
+}
+
 test "the result on fresh oil is told apart from what happened" {
   (strike, drift) = opener()
   expect fresh_outcome(drift, strike) == "had the same result"
