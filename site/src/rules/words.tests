@@ -54,6 +54,26 @@ test "a track that's smeared but hardly dried isn't called fresh" {
   expect not explanation(drift, rexs, "Rex")[0].contains("fresh")
 }
 
+test "in any game, a ball's explanation agrees with itself and with its verdict" (
+  pattern: Pattern,
+  rival: Rival,
+  style: Shot,
+  seed: u32,
+) {
+  set_time_limit(120s)
+  line = each(pattern.tip, trials.aimed_at(style.pocket(), style, pattern))
+  game = trials.played(pattern, line, seed, rival: rival)
+  for number, delivery in game.deliveries {
+    drift = Drift.of(game, number)
+    sentences = explanation(drift, delivery, rival.label)
+    has_cause = sentences.any(it => it.contains("moved it"))
+    if verdict(drift) != "Held its line" { expect has_cause }
+    if has_cause {
+      expect not sentences.any(it => it.contains("as good as fresh"))
+    }
+  }
+}
+
 test "the result on fresh oil is told apart from what happened" {
   (strike, drift) = opener()
   expect fresh_outcome(drift, strike) == "had the same result"
