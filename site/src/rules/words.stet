@@ -90,7 +90,15 @@ pub fn explanation(drift: Drift, delivery: Delivery, rival: Str) -> List<Text> {
 }
 
 fn drying(drift: Drift, rival: Str) -> Text {
-  if drift.percent_dried == 0 { return "Its track was as good as fresh." }
+  if drift.percent_dried == 0 {
+    was_moved = drift.from_drying != 0 or drift.from_smearing != 0
+    return if was_moved {
+      "Its track had lost hardly any oil."
+    } else {
+      "Its track was as good as fresh."
+    }
+  }
+
   blame = match drift.percent_by_rival {
     0 => "all of it to your balls"
     100 => "all of it to {rival}'s balls"

@@ -51,7 +51,7 @@ test "a track that's smeared but hardly dried isn't called fresh" {
   game = trials.played(:house, Pattern.house.tip, 12)
   (rexs, drift) = (game.deliveries[1], Drift.of(game, 1))
   expect verdict(drift) == "Drifted 0.7 boards right"
-  expect not explanation(drift, rexs, "Rex")[0].contains("fresh")
+  expect explanation(drift, rexs, "Rex")[0] == "Its track had lost hardly any oil."
 }
 
 test "in any game, a ball's explanation agrees with itself and with its verdict" (
