@@ -1,5 +1,5 @@
-import test_tabs { BrowserTab, css }
-import ./helpers { bowl, open_alley, readings, set_shot }
+import test_tabs { BrowserTab, becomes_true, css, wait }
+import ./helpers { bowl, game_after, open_alley, open_saved, readings, set_shot }
 
 with test_tabs
 
@@ -61,6 +61,26 @@ test "a second finger doesn't disturb a drag" {
   expect tab.value("Board") == "10" and tab.value("Angle") == "220"
   tab.finger_move(css(canvas), pixel(tab, -10.6, 0.0).0, y)
   expect tab.value("Board") == "30"
+}
+
+// The player has one ball left.
+fn open_last_ball() -> BrowserTab {
+  clips_the_ten = Shot { board: 1, angle: 0, speed: 12, spin: 0 }
+  open_saved(game_after(:house, 7, List.filled(37, clips_the_ten)), :dot)
+}
+
+test "a finger that's on the lane as a game ends doesn't stop the next game's drags" {
+  tab = open_last_ball()
+  (x, y) = pixel(tab, -10.0, 400.0)
+  tab.finger_down(css(canvas), x, y)
+  for key in ["space", "escape"] { tab.press(key) }
+  expect becomes_true(2s, () => tab.is_visible("Play again"))
+  tab.finger_up()
+  tab.click("Play again")
+  tab.click("Oil the lane")
+  wait(1s)
+  tab.finger_down(css(canvas), x, y)
+  expect tab.value("Angle") != "220"
 }
 
 test "the map of the deck shows the pins that stand, and where the guide meets them" {
