@@ -17,6 +17,15 @@ fn point(tab: BrowserTab, x: F64, y: F64) {
   tab.point_at(css(canvas), across, down)
 }
 
+fn press(tab: BrowserTab, is_finger: Bool, x: F64, y: F64) {
+  if is_finger {
+    tab.finger_down(css(canvas), x, y)
+  } else {
+    tab.point_at(css(canvas), x, y)
+    tab.pointer_down()
+  }
+}
+
 test "dragging the ball changes its board and nothing else" {
   tab = open_alley()
   point(tab, 0.0, 0.0)
@@ -81,6 +90,34 @@ test "a finger that's on the lane as a game ends doesn't stop the next game's dr
   wait(1s)
   tab.finger_down(css(canvas), x, y)
   expect tab.value("Angle") != "220"
+}
+
+test "whatever cuts a drag short, the pointer then moves the line only while it's pressed" {
+  set_time_limit(120s)
+  is_finger = each(false, true)
+  cut = each("the game's end", "How to play", "New game", "a hidden tab")
+  tab = open_last_ball()
+  (x, y) = pixel(tab, -10.0, 400.0)
+  press(tab, is_finger, x, y)
+  match cut {
+    "the game's end" => for key in ["space", "escape"] { tab.press(key) }
+    "a hidden tab" => tab.hide()
+    else => tab.press_in(cut, "enter")
+  }
+
+  wait(2s)
+  tab.show()
+  if is_finger { tab.finger_up() } else { tab.pointer_up() }
+  if tab.is_visible("Got it") { tab.click("Got it") }
+  if tab.is_visible("Play again") { tab.click("Play again") }
+  if tab.is_visible("Oil the lane") { tab.click("Oil the lane") }
+  wait(1s)
+
+  line = readings(tab)
+  tab.point_at(css(canvas), x + 50.0, y)
+  expect readings(tab) == line
+  press(tab, is_finger, x + 50.0, y)
+  expect readings(tab) != line
 }
 
 test "the map of the deck shows the pins that stand, and where the guide meets them" {
