@@ -12,30 +12,28 @@ const ball_zone = 110.0
 const nearest_target = 120.0
 
 type Handle = ball | aim
-data Drag { pointer: Int, handle: Handle, line_before: Shot, balls_bowled: Size }
-
-var drag: Drag? = none
+pub type Drag { pointer: Int, handle: Handle, line_before: Shot, balls_bowled: Size }
 
 fn place_of(event: PointerEvent) -> Vector {
   Camera(event.width, event.height, 0.0).place_at(event.x, event.y)
 }
 
-pub fn start(event: PointerEvent) {
-  if not session.can_bowl or event.button != 0 or @drag is not none { return }
+pub fn start(edit drag: Drag?, event: PointerEvent) {
+  if not session.can_bowl or event.button != 0 or drag is not none { return }
   handle = if place_of(event).y < ball_zone { Handle.ball } else { Handle.aim }
-  @drag = Drag {
+  drag = Drag {
     pointer: event.id,
     handle,
     line_before: session.line,
     balls_bowled: session.game.deliveries.size,
   }
 
-  follow(event)
+  follow(drag, event)
 }
 
 // A drag belongs to one pointer, and to the ball that it began on.
-fn held_by(event: PointerEvent) -> Drag? {
-  held = try @drag
+fn held_by(drag: Drag?, event: PointerEvent) -> Drag? {
+  held = try drag
   if held.pointer == event.id and held.balls_bowled == session.game.deliveries.size {
     held
   } else {
@@ -43,8 +41,8 @@ fn held_by(event: PointerEvent) -> Drag? {
   }
 }
 
-pub fn follow(event: PointerEvent) {
-  held = held_by(event) else return
+pub fn follow(drag: Drag?, event: PointerEvent) {
+  held = held_by(drag, event) else return
   if held.handle == Handle.ball {
     session.set_line(Shot { ..session.line, board: lane.nearest_board(foul_line_x(event)) })
   } else {
@@ -58,7 +56,7 @@ fn foul_line_x(event: PointerEvent) -> F64 {
   (event.x - middle.x) / middle.scale
 }
 
-pub fn end(event: PointerEvent, is_canceled: Bool) {
-  if is_canceled and held_by(event) is some(held) { session.set_line(held.line_before) }
-  if @drag?.pointer == event.id { @drag = none }
+pub fn end(edit drag: Drag?, event: PointerEvent, is_canceled: Bool) {
+  if is_canceled and held_by(drag, event) is some(held) { session.set_line(held.line_before) }
+  if drag?.pointer == event.id { drag = none }
 }

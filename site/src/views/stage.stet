@@ -1,7 +1,7 @@
 // The lane, and what's written over it.
 import browser
 import icons { Icon }
-import /site/src/dragging
+import /site/src/dragging { Drag }
 import /site/src/draw/scene { Scene }
 import /site/src/draw/sphere { Sphere }
 import /site/src/draw/surface { Surface }
@@ -34,6 +34,9 @@ live zoom = session.playing?.zoom_at(session.tick) else session.lingering_zoom
 pub view Stage() {
   var resizes = 0
 
+  // It has to go when the canvas does, since nothing would then hear the pointer lift.
+  var drag: Drag? = none
+
   task paint {
     restart on @scene, @zoom, @resizes
 
@@ -52,10 +55,10 @@ pub view Stage() {
       aria-label="The lane, from behind the foul line"
       on.mount={ResizeObserver(_ => @resizes += 1).observe(element)}
       class.aimable={session.can_bowl}
-      on.pointerdown={dragging.start(event)}
-      on.pointermove={dragging.follow(event)}
-      on.pointerup={dragging.end(event, is_canceled: false)}
-      on.pointercancel={dragging.end(event, is_canceled: true)}
+      on.pointerdown={dragging.start(edit @drag, event)}
+      on.pointermove={dragging.follow(@drag, event)}
+      on.pointerup={dragging.end(edit @drag, event, is_canceled: false)}
+      on.pointercancel={dragging.end(edit @drag, event, is_canceled: true)}
     ></canvas>
     if session.can_bowl { <DeckMap/> }
     <div class="callout" role="status">
