@@ -35,6 +35,7 @@ fn Side.record(edit self, crash: Crash) -> Mark {
     }
 
   claim result.suits((old @standing).size, survivors.size)
+  claim result == @card.marks(old @card.frame()).last()
 
   frame = @card.frame()
   left = crash.survivors(@standing)
@@ -239,7 +240,9 @@ pub fn Game.bowl(edit self, shot: Shot) -> Film {
     @side(who).card.balls == before.card.balls + if old @turn() == who { [fell] } else { [] }
   }
 
+  // Its mark suits the pins, and is the one on the card.
   claim @latest().mark.suits(@latest().rack.size, @latest().left.size)
+  claim @latest().mark == @side(@latest().bowler).card.marks(@latest().frame).last()
 
   // Its bowler next faces what it left, a new rack or nothing, and the other's pins are left alone.
   claim [@latest().left, pin.all, []].has(@side(@latest().bowler).standing)
