@@ -7,9 +7,11 @@ Ten frames of bowling against a computer rival, on a lane whose invisible oil is
 
 It's written in Stet, whose pages are experimental. It needs Node 22.15 or later to build and Chromium to test, and has been tried only in Chromium.
 
-## An open question
+## Open questions
 
-Should a player who never changes the opening line usually lose to Rex? On Short they usually win, if they aim their spares: see [No line wins all game](#no-line-wins-all-game). The brief asks only that the line stops working, which it does, so the balance is unchanged.
+- Should a player who never changes the opening line usually lose to Rex? On Short they usually win, if they aim their spares: see [No line wins all game](#no-line-wins-all-game). The brief asks only that the line stops working, which it does, so the balance is unchanged.
+- Should the coach say to move sooner? It allows for the drift on the old track, but a new aim crosses fresher oil. When it says to aim the opening line 6 or more boards from the pocket, a ball that's aimed there typically misses by 3 to 8. Under 6 boards, it's typically within one.
+- Should the page say so when a saved game can't be brought back? Today a new game opens without a word, and its first ball replaces the save.
 
 ## How to play
 
@@ -25,14 +27,14 @@ The dotted line shows where your shot would go on *fresh* oil, so the gap betwee
 
 | Rule | Proved | Only tested |
 |-|-|-|
-| Scores are exact | A frame's points are the rule book's, with a strike's and a spare's bonuses, and are from 0 to 30. Each ball is marked as a strike, a spare or a count just as the book says. A running total adds up the frames so far, waits for all of them, and never changes once it's written. The last is the final score. The tenth frame has a third ball just when it's earned. | The symbols X, / and – for the marks, and what the scoreboard shows |
+| Scores are exact | A frame's points are the rule book's, with a strike's and a spare's bonuses, and are from 0 to 30. Each ball is marked as a strike, a spare or a count just as the book says, and has the same mark in the game's history. A running total adds up the frames so far, waits for all of them, and never changes once it's written. The last is the final score. The tenth frame has a third ball just when it's earned. | The symbols X, / and – for the marks, and what the scoreboard shows |
 | Turns go frame by frame | You finish each frame before the rival starts it, and the rival finishes it before you start the next. The game ends just when both cards are full. | That the page takes the turns |
 | Your ball leaves as you set it | The ball that's rolled is the shot that was given, from the foul line on its board, on the oil as it lies. That same ball meets the pins that were set for it, and the game's history records just that. | Its angle, speed and spin as it leaves, the tick at which the deck takes it over, and that the controls give the shot |
-| Scores come from the pins that fell | Each ball adds to its bowler's card the number of standing pins that have fallen when its crash ends, and nothing to the other card. The pins that it left are the next ball's rack, until the frame ends or the rack is cleared. In a crash no pin is added, lost or stood up again, and one that isn't scored never leans. A ball that's in the gutter strikes no pin. | The collisions and when a pin falls, since a deck where nothing fell would keep these claims. That a scored pin ends flat or in the pit, that the deck comes to rest, and that the film shows it |
-| Grip depends on the oil beneath the ball | At each step down the lane, the ball's grip is that of the square that it's on, as the earlier balls have left it, and no other oil affects the step. Grip runs from 0.22 on dry boards to 0.02 on a full coat, and more oil never gives more. Friction pushes a slipping ball toward its roll by that grip times gravity, or by less if less ends the slip, and its path follows. | That the ball stays under 57 mph, which the proof of the friction assumes. That proof also leaves out the gutter, and a slip of under 0.001 inches a second. How friction changes the roll, and the hook that all this adds up to |
+| Scores come from the pins that fell | Each ball adds to its bowler's card the number of standing pins that have fallen when its crash ends, and nothing to the other card. The pins that it left are the next ball's rack, until the frame ends or the rack is cleared. In a crash no pin is added, lost or stood up again, and one that isn't scored never leans. A ball that's in the gutter strikes no pin. | Where the pins stand. The collisions and when a pin falls, since a deck where nothing fell would keep these claims. That a ball stays in a gutter that it enters, that a scored pin ends flat or in the pit, that the deck comes to rest, and that the film shows it |
+| Grip depends on the oil beneath the ball | At each step until a foot before the head pin, the ball's grip is that of the square that it's on, as the earlier balls have left it, and no other oil affects the step. Grip runs from 0.22 on dry boards to 0.02 on a full coat, and more oil never gives more. Friction pushes a slipping ball toward its roll by that grip times gravity, or by less if less ends the slip, and its path follows. | The ball's path from there on. That the ball stays under 57 mph, which the proof of the friction assumes. That proof also leaves out the gutter, and a slip of under 0.001 inches a second. How friction changes the roll, and the hook that all this adds up to |
 | Every roll moves oil, the rival's too | A ball that meets any oil on its track takes some off the lane, whoever bowls it. The track is the board that the ball is on at each foot, up to the pins or the gutter. Only squares within two boards of it change, and oil never moves toward the bowler. | Where the ball is between two ticks, which the track goes by. How much is lifted, and that some is smeared farther down |
 | Oil is never added during a game | After every ball, the oil on the lane plus what the balls have carried off equals what was laid. No square has less than none, and no ball finds more oil on the lane than an earlier one did. | The shapes of the patterns, and that the page goes on with the same game from ball to ball |
-| A reload never changes a ball | Any game that has been bowled comes back from its save as the very same game, with its shots, pins, scores and oil. Any other save comes back only with its own pattern, seed and shots, and only if each ball leaves the pins that were saved with it, which is checked each time the page opens. | The save's trip through JSON and the browser's storage, and that a ball is saved before it's shown. A kept save tests that a change to the code doesn't stop old games coming back |
+| A reload never changes a ball | Any game that has been bowled comes back from its save as the very same game, with its shots, pins, scores and oil. Any other save comes back only with its own pattern, seed and shots, and only if each ball leaves the pins that were saved with it, which is checked each time the page opens. | The save's trip through JSON and the browser's storage, that a ball is saved before it's shown, and that no tab saves over another's ball. A kept save tests that a change to the code doesn't stop old games coming back |
 | A winning line stops working | Nothing | All of it, as below |
 
 The proofs are about the functions in site/src/rules/, and about calls that return. That no shot makes them panic or run forever is only tested. Bowling after the game is over, or recording more pins than stand, is refused by a check at run time wherever the compiler can't rule it out. Places and friction are proved to within a billionth, for rounding.
@@ -79,8 +81,9 @@ The tests hold the last column to a third of the games, and the games won on Hou
 - The rivals aim from the real oil: Dot as it was four balls ago, Rex two, and Vera as it is now. If a line can't reach the pocket any more, they move their feet, or else fall back on the pattern's opening line.
 - A pin that slides but stays up is put back on its spot. A ball in the gutter fells nothing, and moves no more oil.
 - The total leaves out a frame that's still waiting for its bonus. A tie stays a tie.
-- You have one line for a full rack and another for spares.
-- The browser keeps the game, your best score and whether the sound is on. A ball is saved as it leaves your hand, so a reload can't take it back. All of its tabs show the same game. If one has fallen behind, it catches up and doesn't bowl.
+- You have one line for a full rack and another for spares. After a reload, or a ball in another tab, the first is the one that you last bowled and the second starts afresh.
+- A score can be your best once you've seen your last ball's pins fall, so **New game** while it's rolling gives it up.
+- The browser keeps the game, your best score and whether the sound is on. A ball is saved as it leaves your hand, so a reload can't take it back, unless the browser refuses to save. All tabs show the same game. If one has fallen behind, it catches up in place of bowling.
 - A saved game is its shots and the pins that each one left. The shots are bowled again when the page opens, and the game comes back only if every ball leaves the same pins. Otherwise a new game opens, with the same rival and pattern, and your best score and sound setting are kept. That's what happens to a game saved before spin mattered to the pins, since those saves don't say which pins fell.
 
 ## The code
