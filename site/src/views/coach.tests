@@ -1,8 +1,12 @@
 import test_tabs { BrowserTab, css }
 import /site/src/helpers { bowl, bowl_gutter_ball, game_after, open_alley, open_saved, set_shot }
 import /site/src/rules/pattern { Pattern }
+import /site/src/rules/trials
 
 with test_tabs
+
+const worn_out =
+  "This line is worn out. Move to boards that no ball has used, and aim the dots at the pocket."
 
 fn coach(tab: BrowserTab) -> List<Text> { tab.texts(css(".coach > *")) }
 
@@ -46,4 +50,15 @@ test "the coach doesn't send the dots off the lane once a line has dried out" {
   expect coach(tab)[1] == "Drifted 21.8 boards left"
   expect coach(tab)[3]
     == "This line can't be aimed far enough right to allow for the drift. Move to boards that no ball has used."
+}
+
+test "the coach calls the opening line worn out once it drifts 8 boards on Long" {
+  shots = trials.played(:long, Pattern.long.tip, 1).deliveries.map(it => it.shot)
+  tab = open_saved(game_after(:long, 1, shots[..18]), :rex)
+  expect coach(tab)[0].starts_with("Frame 7")
+  expect coach(tab)[1..] == [
+    "Drifted 7.8 boards left",
+    "It reached board 25.5, where fresh oil would have taken it to board 17.7.",
+    worn_out,
+  ]
 }
