@@ -125,6 +125,11 @@ const drift_to_come = 8
 
 // What to try with the next strike ball. The dots show its line on `fresh` oil.
 pub fn advice(drift: Drift, bowled: Shot, fresh: Oil) -> Text {
+  // The player is never told to aim 6 or more boards from the pocket.
+  claim if result.starts_with("For a strike") {
+    any count in 1..6 { result.starts_with("For a strike, aim the dots about {count} board") }
+  }
+
   if bowled.spin.abs() < 150 and not drift.is_noticeable() {
     return "A straighter ball hardly feels the oil, but a hook strikes more often."
   }
