@@ -10,7 +10,6 @@ It's written in Stet, whose pages are experimental. It needs Node 22.15 or later
 ## Open questions
 
 - Should a player who never changes the opening line usually lose to Rex? On Short they usually win, if they aim their spares: see [No line wins all game](#no-line-wins-all-game). The brief asks only that the line stops working, which it does, so the balance is unchanged.
-- Should the coach say to move sooner? It allows for the drift on the old track, but a new aim crosses fresher oil. When it says to aim the opening line 6 or more boards from the pocket, a ball that's aimed there typically misses by 3 to 8. Under 6 boards, it's typically within one.
 - Should the page say so when a saved game can't be brought back? Today a new game opens without a word, and its first ball replaces the save.
 
 ## How to play
@@ -35,13 +34,14 @@ The dotted line shows where your shot would go on *fresh* oil, so the gap betwee
 | Every roll moves oil, the rival's too | A ball that meets any oil on its track takes some off the lane, whoever bowls it. The track is the board that the ball is on at each foot, up to the pins or the gutter. Only squares within two boards of it change, and oil never moves toward the bowler. | Where the ball is between two ticks, which the track goes by. How much is lifted, and that some is smeared farther down |
 | Oil is never added during a game | After every ball, the oil on the lane plus what the balls have carried off equals what was laid. No square has less than none, and no ball finds more oil on the lane than an earlier one did. | The shapes of the patterns, and that the page goes on with the same game from ball to ball |
 | A reload never changes a ball | Any game that has been bowled comes back from its save as the very same game, with its shots, pins, scores and oil. Any other save comes back only with its own pattern, seed and shots, and only if each ball leaves the pins that were saved with it, which is checked each time the page opens. | The save's trip through JSON and the browser's storage, that a ball is saved before it's shown, and that no tab saves over another's ball. A kept save tests that a change to the code doesn't stop old games coming back |
+| The coach never says to aim 6 or more boards from the pocket | Advice that begins "For a strike" names from 1 to 5 boards. A hook that's strong enough to aim is called worn out just when it has hooked at least 4.7 boards more than on fresh oil, or 6.3 less. | Measuring the drift, which figure and side it names, that the dots can be aimed there, and that the page shows its words |
 | A winning line stops working | Nothing | All of it, as below |
 
 The proofs are about the functions in site/src/rules/, and about calls that return. That no shot makes them panic or run forever is only tested. Bowling after the game is over, or recording more pins than stand, is refused by a check at run time wherever the compiler can't rule it out. Places and friction are proved to within a billionth, for rounding.
 
 A save doesn't hold the oil. So if a later version changes the physics and every ball still leaves the same pins, the game comes back with that version's oil.
 
-The rivals, the explanations and the drawings are only tested. The tests check when a sound starts, but nobody has listened to the sounds.
+The rivals, the explanations, the rest of the coach's advice and the drawings are only tested. The tests check when a sound starts, but nobody has listened to the sounds.
 
 ## No line wins all game
 
@@ -75,7 +75,7 @@ The tests hold the last column to a third of the games, and the games won on Hou
 
 - Your ball leaves exactly as you set it. The only chance is the rival's unsteady hand, and the pinsetter, which puts each pin up to about a third of an inch off its spot each way.
 - A ball meets the pins as if it weighed from 7 pounds, with no spin, up to 20, by its spin for its speed. It always rolls on to the pit.
-- The coach says where to aim only if your ball has at least 15 rpm for each mph, and allows for the next ball drifting a little more. If no angle would take the dots there, it says to move. Vera won't borrow a weaker hook than that.
+- The coach says where to aim only if your ball has at least 15 rpm for each mph, and allows for the next ball drifting a little more. If that comes to 6 or more whole boards, either way, it names no figure, and says that the line is worn out and to move. Under 6, it also says to move if no angle would take the dots there. Vera won't borrow a weaker hook than that.
 - A ball is wiped between rolls, so the oil that it carries off never comes back. A square can gain oil from a smear, but the lane as a whole can't.
 - Boards are counted from the right, as bowlers count them. Drift is measured level with the head pin, where a ball in the gutter counts as being at the lane's edge.
 - The rivals aim from the real oil: Dot as it was four balls ago, Rex two, and Vera as it is now. If a line can't reach the pocket any more, they move their feet, or else fall back on the pattern's opening line.

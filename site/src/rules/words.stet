@@ -123,12 +123,24 @@ pub fn final_score(yours: Int, rivals: Int, rival: Str) -> Text {
 // As a line dries, its next ball typically hooks this many tenths of a board more than its last.
 const drift_to_come = 8
 
+// A ball that's aimed this many boards off crosses fresher oil, so it doesn't hook back.
+const worn_out_allowance = 6
+
+const worn_out =
+  "This line is worn out. Move to boards that no ball has used, and aim the dots at the pocket."
+
 // What to try with the next strike ball. The dots show its line on `fresh` oil.
 pub fn advice(drift: Drift, bowled: Shot, fresh: Oil) -> Text {
   // The player is never told to aim 6 or more boards from the pocket.
   claim if result.starts_with("For a strike") {
-    any count in 1..6 { result.starts_with("For a strike, aim the dots about {count} board") }
+    any count in 1..6 {
+      result.starts_with("For a strike, aim the dots about {count} board")
+    }
   }
+
+  // With the drift to come, these are the drifts that round to 6 boards or more.
+  spec overhook = if bowled.spin < 0 { drift.tenths() } else { -drift.tenths() }
+  claim (result == worn_out) == (bowled.drives() and (overhook >= 47 or overhook <= -63))
 
   if bowled.spin.abs() < 150 and not drift.is_noticeable() {
     return "A straighter ball hardly feels the oil, but a hook strikes more often."
@@ -144,6 +156,7 @@ pub fn advice(drift: Drift, bowled: Shot, fresh: Oil) -> Text {
   }
 
   allowance = whole_boards(-expected)
+  if allowance.abs() >= worn_out_allowance { return worn_out }
   way = side(allowance > 0)
   if aim.at_board(bowled.pocket() + F64(allowance), bowled, fresh) is none {
     return "This line can't be aimed far enough {way} to allow for the drift. Move to boards that no ball has used."

@@ -98,6 +98,33 @@ test "the coach says where to aim only if the ball has the spin to strike from t
     .starts_with("A straighter ball hardly feels")
 }
 
+test "the coach allows for 5 boards at most, either way, and then calls the line worn out" {
+  (_, held) = opener()
+  (spin, tenths, way) =
+    each((-325, 46, "right"), (325, -46, "left"), (-325, -62, "left"), (325, 62, "right"))
+
+  (hook, fresh) = (Shot { board: 20, angle: 0, speed: 17, spin }, Pattern.house.fresh())
+  expect advice(Drift { ..held, from_drying: tenths }, hook, fresh)
+    == "For a strike, aim the dots about 5 boards {way} of the pocket, since the lane is still drying. Or move to boards that no ball has used."
+  further = Drift { ..held, from_drying: tenths + if tenths > 0 { 1 } else { -1 } }
+  expect advice(further, hook, fresh) == worn_out
+}
+
+test "a line that can't be aimed far enough is only called worn out from 6 boards" {
+  (_, held) = opener()
+  (near_gutter, fresh) = (Shot { ..Pattern.house.tip, board: 10 }, Pattern.house.fresh())
+  expect advice(Drift { ..held, from_drying: 46 }, near_gutter, fresh)
+    == "This line can't be aimed far enough right to allow for the drift. Move to boards that no ball has used."
+  expect advice(Drift { ..held, from_drying: 47 }, near_gutter, fresh) == worn_out
+}
+
+test "a weak hook is told to spin more, however far it drifts" {
+  (_, held) = opener()
+  weak = Shot { board: 20, angle: 0, speed: 22, spin: -325 }
+  expect advice(Drift { ..held, from_drying: 80 }, weak, Pattern.house.fresh())
+    .starts_with("The pins knock aside")
+}
+
 test "the weakest hooks that the coach sends to the pocket strike there at least half the time" {
   set_time_limit(120s)
   pattern = each(Pattern.house, Pattern.short, Pattern.long)
@@ -146,10 +173,29 @@ test "wherever the coach says to aim the dots, some angle takes them there" (
   }
 }
 
-// The opening line, aimed where the coach's latest words say.
+// The same hook, aimed at the pocket from the board whose dots cross the fewest earlier tracks.
+fn moved_line(game: Game, bowled: Shot) -> Shot {
+  fresh = game.pattern.fresh()
+  used = Set.of(game.deliveries.flat_map(it => squares(Run.of(it.shot, it.oil))))
+  lines = List
+    .filled_by(39, at => Shot { ..bowled, board: at + 1 })
+    .filter_map(stance => aim.at_board(bowled.pocket(), stance, fresh))
+
+  lines.min_by(line => squares(Run.of(line, fresh)).count(it => used.has(it)))
+    else panic("no board reaches the pocket")
+}
+
+fn squares(run: Run) -> List<(Int, Int)> {
+  track = run.track()
+  List.filled_by(track.size, foot => (Int(foot), Int(track[foot])))
+}
+
+// The opening line, moved and aimed as the coach's latest words say.
 fn coached_line(game: Game) -> Shot {
   latest = game.latest_strike_ball(:you) else return game.pattern.tip
   bowled = game.deliveries[latest].shot
+  said = advice(Drift.of(game, latest), bowled, game.pattern.fresh())
+  if said.contains("Move to boards") { return moved_line(game, bowled) }
   trials.aimed_at(advised_board(game, latest) else return bowled, bowled, game.pattern)
 }
 

@@ -40,16 +40,14 @@ test "a line that's never changed drifts left, and the coach says to aim right" 
     "For a strike, aim the dots about {(drifted + 0.8).round().to_fixed(0)} boards right of the pocket"
   )
 
-  // The gutter keeps this hook's dots from ending much farther right.
   while not tab.has_text(css(".coach"), "Frame 8") { bowl(tab) }
-  expect coach(tab)[3].starts_with("This line can't be aimed far enough right")
+  expect coach(tab)[3] == worn_out
 }
 
 test "the coach doesn't send the dots off the lane once a line has dried out" {
   tab = open_saved(game_after(:house, 2, List.filled(28, Pattern.house.tip)), :rex)
   expect coach(tab)[1] == "Drifted 21.8 boards left"
-  expect coach(tab)[3]
-    == "This line can't be aimed far enough right to allow for the drift. Move to boards that no ball has used."
+  expect coach(tab)[3] == worn_out
 }
 
 test "the coach calls the opening line worn out once it drifts 8 boards on Long" {
