@@ -6,7 +6,9 @@ import ./rules/saved { SavedGame }
 pub data Memory { game: SavedGame? = none, best_score: Int? = none, is_muted: Bool = false }
 pub Memory is Json
 
-live slot = storage.slot("the-lane-is-changing", Memory {})
+fn recall(text: Str) -> Memory? { json.try_decode<Memory>(text) }
+
+live slot = storage.slot("the-lane-is-changing", Memory {}, from_text: recall)
 
 pub live game = @slot.value.game
 pub live best_score = @slot.value.best_score

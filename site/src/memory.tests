@@ -14,3 +14,49 @@ test "a game that can't be read leaves the best score and the sound alone" with 
     and tab.is_visible("Your best: 212")
     and tab.is_visible("Unmute")
 }
+
+// What may be stored where a game should be. A repeated name and deep nesting are still JSON.
+type StoredGame =
+  | sound(SavedGame)
+  | other(json.Sample)
+  | odd_shot(json.Sample)
+  | repeated_name
+  | deeply_nested
+
+fn StoredGame.text(self) -> Text {
+  opening = `{"pattern":"house","rival":"rex","seed":1,`
+  match self {
+    :sound(saved) => json.encode(saved)
+    :other(sample) => sample.tree().json()
+    :odd_shot(sample) => opening + `"shots":[{"board":` + sample.tree().json() + "}]}"
+    :repeated_name => opening + `"seed":2}`
+    :deeply_nested => "[".repeat(500) + "]".repeat(500)
+  }
+}
+
+fn as_score(stored: json.Sample) -> Int? {
+  match stored {
+    :int(whole) if 0 <= whole <= 300 => whole
+    :float(number) if 0.0 <= number <= 300.0 and number == number.floor() => number.to_int()
+    else => none
+  }
+}
+
+test "each part of a save is read, whatever is stored in the other two" (
+  stored: StoredGame,
+  odd_score: json.Sample,
+  odd_sound: json.Sample,
+) {
+  score = each(odd_score, json.Sample.int(212))
+  sound = each(odd_sound, json.Sample.bool(true))
+  members = [
+    "\"game\":{stored.text()}",
+    "\"best_score\":{score.tree().json()}",
+    "\"is_muted\":{sound.tree().json()}",
+  ]
+
+  recalled = recall("\{{members.join(",")}}") else Memory {}
+  expect recalled.game == if stored is :sound(saved) { saved } else { none }
+  expect recalled.best_score == as_score(score)
+  expect recalled.is_muted == (sound is :bool(true))
+}
