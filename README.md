@@ -34,6 +34,7 @@ The dotted line shows where your shot would go on *fresh* oil, so the gap betwee
 | Every roll moves oil, the rival's too | A ball that meets any oil on its track takes some off the lane, whoever bowls it. The track is the board that the ball is on at each foot, up to the pins or the gutter. Only squares within two boards of it change, and oil never moves toward the bowler. | Where the ball is between two ticks, which the track goes by. How much is lifted, and that some is smeared farther down |
 | Oil is never added during a game | After every ball, the oil on the lane plus what the balls have carried off equals what was laid. No square has less than none, and no ball finds more oil on the lane than an earlier one did. | The shapes of the patterns, and that the page goes on with the same game from ball to ball |
 | A reload never changes a ball | Any game that has been bowled comes back from its save as the very same game, with its shots, pins, scores and oil. Any other save comes back only with its own pattern, seed and shots, and only if each ball leaves the pins that were saved with it, which is checked each time the page opens. | The save's trip through JSON and the browser's storage, that a ball is saved before it's shown, and that no tab saves over another's ball. A kept save tests that a change to the code doesn't stop old games coming back |
+| A damaged game never costs you your best score or sound setting | Nothing | All of it, with drawn damage to each of the three |
 | The coach never says to aim 6 or more boards from the pocket | Advice that begins "For a strike" names from 1 to 5 boards. A hook that's strong enough to aim is called worn out just when it has hooked at least 4.7 boards more than on fresh oil, or 6.3 less. | Measuring the drift, which figure and side it names, that the dots can be aimed there, and that the page shows its words |
 | A winning line stops working | Nothing | All of it, as below |
 
@@ -84,7 +85,8 @@ The tests hold the last column to a third of the games, and the games won on Hou
 - You have one line for a full rack and another for spares. After a reload, or a ball in another tab, the first is the one that you last bowled and the second starts afresh.
 - A score can be your best once you've seen your last ball's pins fall, so **New game** while it's rolling gives it up.
 - The browser keeps the game, your best score and whether the sound is on. A ball is saved as it leaves your hand, so a reload can't take it back, unless the browser refuses to save. All tabs show the same game. If one has fallen behind, it catches up in place of bowling.
-- A saved game is its shots and the pins that each one left. The shots are bowled again when the page opens, and the game comes back only if every ball leaves the same pins. Otherwise a new game opens, with the same rival and pattern, and your best score and sound setting are kept. That's what happens to a game saved before spin mattered to the pins, since those saves don't say which pins fell.
+- A saved game is its shots and the pins that each one left. The shots are bowled again when the page opens, and the game comes back only if every ball leaves the same pins. Otherwise a new game opens, with the same rival and pattern. That's what happens to a game saved before spin mattered to the pins, since those saves don't say which pins fell. A game that can't be read at all gives way to one on House against Rex.
+- The game, the best score and the sound setting each stand alone. One that can't be read is dropped, and the other two are kept. A best score can be read only if it's a whole number from 0 to 300. If the stored text isn't JSON, all three go.
 
 ## The code
 

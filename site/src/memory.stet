@@ -3,10 +3,28 @@ import json { Json }
 import storage
 import ./rules/saved { SavedGame }
 
+const perfect_score = 300
+
 pub data Memory { game: SavedGame? = none, best_score: Int? = none, is_muted: Bool = false }
 pub Memory is Json
 
-fn recall(text: Str) -> Memory? { json.try_decode<Memory>(text) }
+// Each part is read by itself, so that one that's damaged doesn't take the others with it.
+fn recall(text: Str) -> Memory? {
+  // A repeated name or deep nesting only spoils the part that it's in.
+  options = json.Options { allow_duplicates: true, keep_deeper_raw: true }
+  stored = json.parse_with(text, options) catch _ { return none }
+  best = only("best_score", stored)?.best_score
+  Memory {
+    game: only("game", stored)?.game,
+    best_score: if best is some(score) and 0 <= score <= perfect_score { score } else { none },
+    is_muted: only("is_muted", stored)?.is_muted else false,
+  }
+}
+
+// What would be read if this member were all that had been stored.
+fn only(name: Str, stored: json.Doc) -> Memory? {
+  json.try_decode<Memory>("\{{json.quote(name)}:{stored.at(name).json()}}")
+}
 
 live slot = storage.slot("the-lane-is-changing", Memory {}, from_text: recall)
 

@@ -1,4 +1,4 @@
-import test_tabs
+import test_tabs { css }
 import ./helpers { bowl_gutter_ball, marks, open_stored }
 
 const unreadable_game = `{"game":{"pattern":"house","rival":"rex","seed":1,"shots":[{"board":99}]},"best_score":212,"is_muted":true}`
@@ -14,6 +14,24 @@ test "a game that can't be read leaves the best score and the sound alone" with 
     and tab.is_visible("Your best: 212")
     and tab.is_visible("Unmute")
 }
+
+test "text that isn't JSON gives a new game, no best score and the sound on" with test_tabs {
+  tab = open_stored(each("not json", unreadable_game.first_bytes(unreadable_game.size - 1)))
+  expect marks(tab, "you")[0] == "" and tab.is_enabled("Bowl")
+  expect tab.count(css(".best")) == 0 and tab.is_visible("Mute")
+}
+
+test "a sound setting that can't be read doesn't cost the best score when it's set" with test_tabs {
+  tab = open_stored(`{"best_score":212,"is_muted":"yes"}`)
+  tab.click("Mute")
+  tab.reload()
+  expect tab.is_visible("Your best: 212") and tab.is_visible("Unmute")
+}
+
+fn best_of(stored: Str) -> Int? { recall(`{"best_score":` + stored + "}")?.best_score }
+
+expect best_of("0") == 0 and best_of("300") == 300 and best_of("212.0") == 212
+expect ["-1", "301", "212.5", `"212"`, "1e999"].all(stored => best_of(stored) is none)
 
 // What may be stored where a game should be. A repeated name and deep nesting are still JSON.
 type StoredGame =

@@ -81,6 +81,13 @@ test "a game that was saved on an earlier visit comes back, with both cards as t
   expect tab.has_text(css(".review header"), "33 balls carried off 10% of the oil")
 }
 
+test "a best score that can't be read doesn't cost the game" {
+  damaged = finished_save.replace(`"best_score":164`, `"best_score":"high"`)
+  expect damaged != finished_save
+  tab = open_stored(damaged)
+  expect tab.is_visible("Vera wins, 234 to 149") and tab.is_visible("Your best: 149")
+}
+
 test "a save whose last ball left another pin gives a new game" {
   tab = open_stored(finished_save.replace("[10]]", "[7]]"))
   expect marks(tab, "you")[0] == "" and tab.is_enabled("Bowl") and tab.is_visible("Your best: 164")
