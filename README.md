@@ -10,7 +10,6 @@ It's written in Stet, whose pages are experimental. It needs Node 22.15 or later
 ## Open questions
 
 - Should a player who never changes the opening line usually lose to Rex? On Short they usually win, if they aim their spares: see [No line wins all game](#no-line-wins-all-game). The brief asks only that the line stops working, which it does, so the balance is unchanged.
-- Should the page say so when a saved game can't be brought back? Today a new game opens without a word, and its first ball replaces the save.
 
 ## How to play
 
@@ -35,6 +34,7 @@ The dotted line shows where your shot would go on *fresh* oil, so the gap betwee
 | Oil is never added during a game | After every ball, the oil on the lane plus what the balls have carried off equals what was laid. No square has less than none, and no ball finds more oil on the lane than an earlier one did. | The shapes of the patterns, and that the page goes on with the same game from ball to ball |
 | A reload never changes a ball | Any game that has been bowled comes back from its save as the very same game, with its shots, pins, scores and oil. Any other save comes back only with its own pattern, seed and shots, and only if each ball leaves the pins that were saved with it, which is checked each time the page opens. | The save's trip through JSON and the browser's storage, that a ball is saved before it's shown, and that no tab saves over another's ball. A kept save tests that a change to the code doesn't stop old games coming back |
 | A damaged game never costs you your best score or sound setting | Nothing | All of it, with drawn damage to each of the three |
+| The page says that it lost your game just when it did | Nothing | All of it |
 | The coach never says to aim 6 or more boards from the pocket | Advice that begins "For a strike" names from 1 to 5 boards. A hook that's strong enough to aim is called worn out just when it has hooked at least 4.7 boards more than on fresh oil, or 6.3 less. | Measuring the drift, which figure and side it names, that the dots can be aimed there, and that the page shows its words |
 | A winning line stops working | Nothing | All of it, as below |
 
@@ -87,6 +87,7 @@ The tests hold the last column to a third of the games, and the games won on Hou
 - The browser keeps the game, your best score and whether the sound is on. A ball is saved as it leaves your hand, so a reload can't take it back, unless the browser refuses to save. All tabs show the same game. If one has fallen behind, it catches up in place of bowling.
 - A saved game is its shots and the pins that each one left. The shots are bowled again when the page opens, and the game comes back only if every ball leaves the same pins. Otherwise a new game opens, with the same rival and pattern. That's what happens to a game saved before spin mattered to the pins, since those saves don't say which pins fell. A game that can't be read at all gives way to one on House against Rex.
 - The game, the best score and the sound setting each stand alone. One that can't be read is dropped, and the other two are kept. A best score can be read only if it's a whole number from 0 to 300. If the stored text isn't JSON, all three go.
+- When the page opens on a saved game that doesn't come back, or on text that isn't JSON, it says so above the lane. The notice stays until you bowl or start a new game, or the tab catches up with another's game, so it outlasts muting and a reload. JSON that holds no game, such as `[]`, gets no notice.
 
 ## The code
 
@@ -100,4 +101,4 @@ The tests hold the last column to a third of the games, and the games won on Hou
 
 To check it, run `stet prove --thorough` and then `stet test --thorough --scripts`. After a change to the ball, the pins, the oil or Rex, also run `stet build slow/sweep.stet && tmp/sweep`, which takes over 20 minutes on four cores.
 
-It uses Stet's look, icons, data table, dialog, tabs and shortcuts. It leaves out the shortcuts' command palette, since ten keys need no search.
+It uses Stet's look, icons, data table, dialog, tabs and shortcuts. It leaves out the shortcuts' command palette, since ten keys need no search. The notice of a lost game is the look's alert and not a toast, which would float over the controls on a phone.

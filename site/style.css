@@ -58,6 +58,22 @@ h1 em {
   gap: 0.7rem;
 }
 
+/* A notice takes its room from the lane, so that no control moves when it goes. */
+.lane-column {
+  display: flex;
+  flex-direction: column;
+  gap: 0.35rem;
+}
+
+.lane-column > .stage { flex: 1 }
+
+.lane-column > .alert {
+  margin: 0;
+  padding: 0.3em 0.8em;
+  font-size: clamp(0.8rem, 2vw, 1rem);
+  line-height: 1.2;
+}
+
 /* The lane is as tall as the window allows, and the column beside it scrolls if it has to. */
 .play > aside {
   display: flex;

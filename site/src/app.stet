@@ -31,7 +31,14 @@ view Page() {
       <Review on.again={@is_choosing = true}/>
     } else {
       <div class="play">
-        <Stage/>
+        <div class="lane-column">
+          if session.has_lost_game {
+            <p class="alert warning" role="alert">
+              "Your last game couldn't be brought back, so this is a new one."
+            </p>
+          }
+          <Stage/>
+        </div>
         <aside>
           <Controls/>
           <Coach/>

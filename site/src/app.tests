@@ -1,5 +1,7 @@
 import test_tabs { BrowserTab, becomes_true, css, role, wait }
-import ./helpers { bowl, game_after, open_alley, open_saved, readings, set_shot }
+import ./helpers {
+  bowl, game_after, lost_game_notice, open_alley, open_saved, open_stored, readings, set_shot,
+}
 import ./rules/shot
 
 with test_tabs
@@ -118,6 +120,24 @@ test "the whole lane and the Bowl button are in view on a screen of any shape" {
   }
 
   expect tab.bounding_box(css("#lane")).height > 250.0
+}
+
+test "the notice of a lost game is an alert that's in view, and covers or moves no control" {
+  (width, height) = each((1366, 640), (844, 390), (820, 1180), (375, 667), (340, 700))
+  tab = open_stored("not json")
+  tab.resize(width, height)
+  expect tab.texts(role(:alert)).has(lost_game_notice)
+  notice = tab.bounding_box(css(".alert"))
+  (header, lane) = (tab.bounding_box(css("header")), tab.bounding_box(css("#lane")))
+  expect header.y + header.height <= notice.y and notice.y + notice.height <= lane.y
+  expect notice.x == lane.x and notice.width == lane.width
+  expect lane.y + lane.height <= F64(height) and lane.height > 200.0
+  expect not tab.overflows_horizontally(css("html"))
+
+  button = tab.bounding_box("Bowl")
+  expect button.y + button.height <= F64(height)
+  tab.click("Bowl")
+  expect tab.count(css(".alert")) == 0 and tab.bounding_box("Bowl") == button
 }
 
 test "pressing things at random breaks nothing" {

@@ -47,6 +47,10 @@ pub fn stored_game(tab: BrowserTab) -> SavedGame? {
   json.decode<Memory>(try tab.stored(:local, storage_key)).game
 }
 
+pub const lost_game_notice = "Your last game couldn't be brought back, so this is a new one."
+
+pub fn says_game_was_lost(tab: BrowserTab) -> Bool { tab.is_visible(lost_game_notice) }
+
 pub fn set_shot(tab: BrowserTab, board: Int, angle: Int, speed: Int, spin: Int) {
   for (label, amount) in [("Board", board), ("Angle", angle), ("Speed", speed), ("Spin", spin)] {
     tab.type(label, "{amount}")

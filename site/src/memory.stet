@@ -5,19 +5,30 @@ import ./rules/saved { SavedGame }
 
 const perfect_score = 300
 
-pub data Memory { game: SavedGame? = none, best_score: Int? = none, is_muted: Bool = false }
+// `has_dropped_game` stands in for a game that couldn't be read, until another is saved. Without
+// it, pressing Mute would leave a save that looks as if it never had a game.
+pub data Memory {
+  game: SavedGame? = none,
+  best_score: Int? = none,
+  is_muted: Bool = false,
+  has_dropped_game: Bool = false,
+}
+
 pub Memory is Json
 
 // Each part is read by itself, so that one that's damaged doesn't take the others with it.
 fn recall(text: Str) -> Memory? {
   // A repeated name or deep nesting only spoils the part that it's in.
   options = json.Options { allow_duplicates: true, keep_deeper_raw: true }
-  stored = json.parse_with(text, options) catch _ { return none }
+  stored = json.parse_with(text, options) catch _ { return Memory { has_dropped_game: true } }
+  with_game = only("game", stored)
   best = only("best_score", stored)?.best_score
+  was_dropped = only("has_dropped_game", stored)?.has_dropped_game else false
   Memory {
-    game: only("game", stored)?.game,
+    game: with_game?.game,
     best_score: if best is some(score) and 0 <= score <= perfect_score { score } else { none },
     is_muted: only("is_muted", stored)?.is_muted else false,
+    has_dropped_game: with_game is none or was_dropped,
   }
 }
 
@@ -32,6 +43,9 @@ pub live game = @slot.value.game
 pub live best_score = @slot.value.best_score
 pub live is_muted = @slot.value.is_muted
 
+// Whether a game was saved, even one that can't be read.
+pub live had_game = @game is not none or @slot.value.has_dropped_game
+
 // The save that this tab's game goes on from.
 var seen_game = @game
 
@@ -43,7 +57,7 @@ pub fn mark_game_seen() { @seen_game = @game }
 pub fn set_muted(muted: Bool) { @slot.change(it => it.is_muted = muted) }
 
 pub fn keep_game(saved: SavedGame) {
-  @slot.change(it => it.game = copy saved)
+  @slot.change(it => (it.game, it.has_dropped_game) = (copy saved, false))
   mark_game_seen()
 }
 

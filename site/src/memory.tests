@@ -1,5 +1,5 @@
 import test_tabs { css }
-import ./helpers { bowl_gutter_ball, marks, open_stored }
+import ./helpers { bowl_gutter_ball, marks, open_stored, says_game_was_lost }
 
 const unreadable_game = `{"game":{"pattern":"house","rival":"rex","seed":1,"shots":[{"board":99}]},"best_score":212,"is_muted":true}`
 
@@ -8,8 +8,11 @@ test "a game that can't be read leaves the best score and the sound alone" with 
   expect marks(tab, "you")[0] == ""
     and tab.is_visible("Your best: 212")
     and tab.is_visible("Unmute")
+  expect says_game_was_lost(tab)
   bowl_gutter_ball(tab)
+  expect not says_game_was_lost(tab)
   tab.reload()
+  expect not says_game_was_lost(tab)
   expect marks(tab, "you")[0] == "–"
     and tab.is_visible("Your best: 212")
     and tab.is_visible("Unmute")
@@ -17,7 +20,7 @@ test "a game that can't be read leaves the best score and the sound alone" with 
 
 test "text that isn't JSON gives a new game, no best score and the sound on" with test_tabs {
   tab = open_stored(each("not json", unreadable_game.first_bytes(unreadable_game.size - 1)))
-  expect marks(tab, "you")[0] == "" and tab.is_enabled("Bowl")
+  expect marks(tab, "you")[0] == "" and tab.is_enabled("Bowl") and says_game_was_lost(tab)
   expect tab.count(css(".best")) == 0 and tab.is_visible("Mute")
 }
 
@@ -75,6 +78,7 @@ test "each part of a save is read, whatever is stored in the other two" (
 
   recalled = recall("\{{members.join(",")}}") else Memory {}
   expect recalled.game == if stored is :sound(saved) { saved } else { none }
+  expect recalled.has_dropped_game == (stored is not :sound(_) and stored is not :other(:null))
   expect recalled.best_score == as_score(score)
   expect recalled.is_muted == (sound is :bool(true))
 }

@@ -14,9 +14,14 @@ import ./sound
 // How long the fallen pins stay in view.
 const linger_seconds = 1.0
 
+var brought_back = memory.game?.replayed()
+
 // The game as far as the player has seen it. A ball joins it once its pins have stopped.
-pub var game = memory.game?.replayed() else new_game(memory.game?.pattern else :house)
+pub var game = @brought_back else new_game(memory.game?.pattern else :house)
 pub var rival = memory.game?.rival else Rival.rex
+
+// Whether the page opened on a save that didn't come back, and nothing has taken its place yet.
+pub var has_lost_game = memory.had_game and @brought_back is none
 
 // The ball that's being shown, and how far it has got.
 pub var playing: Playback? = none
@@ -55,7 +60,12 @@ pub fn start(chosen_pattern: Pattern, chosen_rival: Rival) {
   (@game, @rival) = (new_game(chosen_pattern), chosen_rival)
   (@playing, @lingering_zoom) = (none, 0.0)
   (@strike_line, @spare_line) = (chosen_pattern.tip, shot.straight_ball)
-  memory.keep_game(SavedGame.of(@game, @rival))
+  save(@game)
+}
+
+fn save(latest: Game) {
+  memory.keep_game(SavedGame.of(latest, @rival))
+  @has_lost_game = false
 }
 
 // The page may have been closed in the middle of the rival's turn.
@@ -78,6 +88,7 @@ fn newer_game() -> Game? {
 
 fn catch_up(newer: Game) {
   memory.mark_game_seen()
+  @has_lost_game = false
   (@game, @rival) = (newer, memory.game?.rival else @rival)
   (@strike_line, @spare_line) = (last_strike_line(newer), shot.straight_ball)
 }
@@ -134,7 +145,7 @@ fn deliver(shot: Shot) {
   film = next.bowl(shot)
 
   // It's saved before it's shown, so that a reload can't take back a bad ball.
-  memory.keep_game(SavedGame.of(next, @rival))
+  save(next)
 
   number = @game.deliveries.size
   delivery = next.deliveries[number]

@@ -1,7 +1,7 @@
 import test_tabs { BrowserTab, becomes_true, css, wait }
 import ./helpers {
   game_after, marks, open_alley, open_saved, open_stored, readings, running_totals, set_shot,
-  storage_key, stored_game,
+  says_game_was_lost, storage_key, stored_game,
 }
 
 with test_tabs
@@ -86,11 +86,92 @@ test "a best score that can't be read doesn't cost the game" {
   expect damaged != finished_save
   tab = open_stored(damaged)
   expect tab.is_visible("Vera wins, 234 to 149") and tab.is_visible("Your best: 149")
+  expect not says_game_was_lost(tab)
 }
 
 test "a save whose last ball left another pin gives a new game" {
   tab = open_stored(finished_save.replace("[10]]", "[7]]"))
   expect marks(tab, "you")[0] == "" and tab.is_enabled("Bowl") and tab.is_visible("Your best: 164")
+}
+
+fn lost_saves() -> List<Text> {
+  [older_save, finished_save.replace("[10]]", "[7]]"), `{"game":7}`, "not json", ""]
+}
+
+test "the page says that a game was lost until it's bowled on, whatever else is done first" {
+  set_time_limit(120s)
+  tab = open_stored(lost_saves()[each(0..lost_saves().size)])
+  expect says_game_was_lost(tab)
+  set_shot(tab, 12, 100, 20, -400)
+  tab.click(if tab.is_visible("Mute") { "Mute" } else { "Unmute" })
+  tab.click("New game")
+  tab.click("Cancel")
+  wait(1m)
+  expect says_game_was_lost(tab)
+  tab.reload()
+  expect says_game_was_lost(tab)
+  tab.click("Bowl")
+  expect not says_game_was_lost(tab)
+  tab.reload()
+  expect not says_game_was_lost(tab)
+}
+
+test "a new game ends the notice of a lost one, for good" {
+  tab = open_stored(older_save)
+  expect says_game_was_lost(tab) and tab.is_visible("Your best: 164")
+  tab.click("New game")
+  tab.click("Oil the lane")
+  expect not says_game_was_lost(tab)
+  tab.reload()
+  expect not says_game_was_lost(tab) and tab.is_visible("Your best: 164")
+}
+
+test "the notice of a lost game goes when its tab catches up, and not when another mutes" {
+  (idle, tab) = (open_stored(each(`{"game":7}`, older_save.replace("true", "false"))), open_alley())
+  tab.click("Mute")
+  expect becomes_true(2s, () => idle.is_visible("Unmute"))
+  expect says_game_was_lost(idle) and says_game_was_lost(tab)
+  helpers.bowl_gutter_ball(tab)
+  expect becomes_true(2s, () => marks(idle, "you")[0] == "–")
+  expect not says_game_was_lost(idle)
+}
+
+test "a ball ends the notice of a lost game even if it can't be saved" {
+  tab = open_stored("not json")
+  tab.set_storage_full(true)
+  helpers.bowl(tab)
+  expect marks(tab, "you")[0] == "X" and not says_game_was_lost(tab)
+}
+
+test "a first visit has no notice of a lost game, even after muting and a reload" {
+  tab = open_alley()
+  expect not says_game_was_lost(tab)
+  tab.click("Mute")
+  tab.reload()
+  expect tab.is_visible("Unmute") and not says_game_was_lost(tab)
+}
+
+test "there's no notice of a lost game if none was saved, or it comes back" {
+  tab = open_stored(
+    each(
+      `{"game":null}`,
+      `{"best_score":"high","is_muted":3}`,
+      "[]",
+      `{"game":{"pattern":"long","rival":"dot","seed":1},"best_score":301}`,
+    )
+  )
+
+  expect tab.is_enabled("Bowl") and not says_game_was_lost(tab)
+}
+
+test "a tab whose save is damaged under it keeps its game, and saves it again" {
+  tab = open_saved(one_pin_a_frame(4), :dot)
+  tab.store(:local, storage_key, "not json")
+  wait(1s)
+  expect marks(tab, "you")[0] == "1–" and not says_game_was_lost(tab)
+  helpers.bowl_gutter_ball(tab)
+  tab.reload()
+  expect marks(tab, "you")[..2] == ["1–", "–"] and not says_game_was_lost(tab)
 }
 
 test "the page bowls just the balls that the rules do, on the same oil, across reloads" {
