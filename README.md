@@ -7,10 +7,6 @@ Ten frames of bowling against a computer rival, on a lane whose invisible oil is
 
 It's written in Stet, whose pages are experimental. It needs Node 22.15 or later to build and Chromium to test, and has been tried only in Chromium.
 
-## Open questions
-
-- Should a player who never changes the opening line usually lose to Rex? On Short they usually win, if they aim their spares: see [No line wins all game](#no-line-wins-all-game). The brief asks only that the line stops working, which it does, so the balance is unchanged.
-
 ## How to play
 
 Choose a board, an angle, a speed and a spin, and press **Bowl**. Use the sliders, or drag the ball and then drag down the lane to aim. **How to play** lists the keys.
@@ -62,7 +58,7 @@ The tests try chosen lines and drawn ones. For the first two rules, slow/sweep.s
 
 A straight line gets 200 racks. A hook gets 60 games, with spares shot straight from board 20, and each frame's first ball is counted. A line is dropped sooner once it's well under the limit, so there's a small chance of missing one that's just over it. The tests also give each of the two searches something that it has to find.
 
-A line that stops working can still win the game on its early lead. This is the opening line, never changed, in 60 games against Rex, with spares aimed as a rival would aim them but with a steady hand:
+A line that stops working may still win the game on its early lead, and on Short it usually does. It's enough that it seldom outscores Rex in frames 6–10, and that following the coach beats it. This is the opening line, never changed, in 60 games against Rex, with spares aimed as a rival would aim them but with a steady hand:
 
 | Pattern | Games won | Games in which it outscores Rex in frames 6–10 |
 |-|-|-|
