@@ -78,7 +78,7 @@ test "each part of a save is read, whatever is stored in the other two" (
 
   recalled = recall("\{{members.join(",")}}") else Memory {}
   expect recalled.game == if stored is :sound(saved) { saved } else { none }
-  expect recalled.has_dropped_game == (stored is not :sound(_) and stored is not :other(:null))
+  expect recalled.has_dropped_game == (stored is not :sound(_) and stored.text() != "null")
   expect recalled.best_score == as_score(score)
   expect recalled.is_muted == (sound is :bool(true))
 }
