@@ -72,7 +72,8 @@ The tests hold the last column to a third of the games, and the games won on Hou
 
 - Your ball leaves exactly as you set it. The only chance is the rival's unsteady hand, and the pinsetter, which puts each pin up to about a third of an inch off its spot each way.
 - A ball meets the pins as if it weighed from 7 pounds, with no spin, up to 20, by its spin for its speed. It always rolls on to the pit.
-- The coach says where to aim only if your ball has at least 15 rpm for each mph, and allows for the next ball drifting a little more. If that comes to 6 or more whole boards, either way, it names no figure, and says that the line is worn out and to move. Under 6, it also says to move if no angle would take the dots there. Vera won't borrow a weaker hook than that.
+- The coach says where to aim only if your ball has at least 15 rpm for each mph, and Vera won't borrow a weaker hook than that.
+- The coach allows for the next ball drifting a little more. If that comes to 6 or more whole boards, either way, it names no figure, and says that the line is worn out and to move. Under 6, it also says to move if no angle would take the dots there.
 - A ball is wiped between rolls, so the oil that it carries off never comes back. A square can gain oil from a smear, but the lane as a whole can't.
 - Boards are counted from the right, as bowlers count them. Drift is measured level with the head pin, where a ball in the gutter counts as being at the lane's edge.
 - The rivals aim from the real oil: Dot as it was four balls ago, Rex two, and Vera as it is now. If a line can't reach the pocket any more, they move their feet, or else fall back on the pattern's opening line.
