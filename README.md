@@ -17,6 +17,14 @@ The dotted line shows where your shot would go on *fresh* oil, so the gap betwee
 
 **New game** offers three rivals and three patterns of oil.
 
+### Finding boards that no ball has used
+
+These three go only by fresh oil and the paths of the balls that you've seen finish or skipped, so the oil stays invisible.
+
+- **Tracks**, or the T key, shows or hides the path that each ball of this game really took, up to the pins or the gutter, in its bowler's color.
+- **Traffic** says how used your line is. At each foot of the pattern's oiled length where the dots are still on the lane, it counts the earlier balls that passed within two boards of them. It's the average of those counts, to one decimal, with a half rounded up. The review gives the traffic that each ball had just before it was bowled.
+- **Fresh line**, or the F key, works whenever you can bowl at all ten pins. It keeps your speed and spin, and sets your board and angle. From each board it takes the angle whose dots end nearest the pocket, if that's within half a board, and of those lines it chooses the one that shows the least traffic. A tie goes to the board nearest yours, and then to the lower number. If no board will do, your line stays and the page says so. When the coach says that you have to move, it names this line.
+
 ## The rules that it keeps
 
 | Rule | Proved | Only tested |
@@ -74,6 +82,9 @@ The tests hold the last column to a third of the games, and the games won on Hou
 - A ball meets the pins as if it weighed from 7 pounds, with no spin, up to 20, by its spin for its speed. It always rolls on to the pit.
 - The coach says where to aim only if your ball has at least 15 rpm for each mph, and Vera won't borrow a weaker hook than that.
 - The coach allows for the next ball drifting a little more. If that comes to 6 or more whole boards, either way, it names no figure, and says that the line is worn out and to move. Under 6, it also says to move if no angle would take the dots there.
+- Traffic compares whole boards: the one that each ball was on at each foot, which is also the track along which it moves the oil.
+- Fresh line tries the angles that the slider can set, which are 0.02° apart. The dots end level with the head pin, and the pocket is board 17.7, or 22.3 for spin to the right.
+- "No board reaches the pocket" goes once your line changes, even if you change it back, or when you bowl, start a new game or catch up with another tab. A key or a touch that leaves the line as it was doesn't end it.
 - A ball is wiped between rolls, so the oil that it carries off never comes back. A square can gain oil from a smear, but the lane as a whole can't.
 - Boards are counted from the right, as bowlers count them. Drift is measured level with the head pin, where a ball in the gutter counts as being at the lane's edge.
 - The rivals aim from the real oil: Dot as it was four balls ago, Rex two, and Vera as it is now. If a line can't reach the pocket any more, they move their feet, or else fall back on the pattern's opening line.
@@ -81,9 +92,9 @@ The tests hold the last column to a third of the games, and the games won on Hou
 - The total leaves out a frame that's still waiting for its bonus. A tie stays a tie.
 - You have one line for a full rack and another for spares. After a reload, or a ball in another tab, the first is the one that you last bowled and the second starts afresh.
 - A score can be your best once you've seen your last ball's pins fall, so **New game** while it's rolling gives it up.
-- The browser keeps the game, your best score and whether the sound is on. A ball is saved as it leaves your hand, so a reload can't take it back, unless the browser refuses to save. All tabs show the same game. If one has fallen behind, it catches up in place of bowling.
+- The browser keeps the game, your best score, and whether the sound and Tracks are on. Tracks are off on a first visit. A ball is saved as it leaves your hand, so a reload can't take it back, unless the browser refuses to save. All tabs show the same game. If one has fallen behind, it catches up in place of bowling.
 - A saved game is its shots and the pins that each one left. The shots are bowled again when the page opens, and the game comes back only if every ball leaves the same pins. Otherwise a new game opens, with the same rival and pattern. That's what happens to a game saved before spin mattered to the pins, since those saves don't say which pins fell. A game that can't be read at all gives way to one on House against Rex.
-- The game, the best score and the sound setting each stand alone. One that can't be read is dropped, and the other two are kept. A best score can be read only if it's a whole number from 0 to 300. If the stored text isn't JSON, all three go.
+- The game, the best score, the sound setting and the tracks setting each stand alone. One that can't be read is dropped, and the others are kept. A best score can be read only if it's a whole number from 0 to 300. If the stored text isn't JSON, all four go.
 - When the page opens on a saved game that doesn't come back, or on text that isn't JSON, it says so above the lane. The notice stays until you bowl or start a new game, or the tab catches up with another's game, so it outlasts muting and a reload. JSON that holds no game, such as `[]`, gets no notice.
 
 ## The code
