@@ -43,6 +43,16 @@ pub fn open_stored(text: Str, browser: Str = "tab") -> BrowserTab {
   tab
 }
 
+const finished_save: Str = embed "finished_save.json"
+
+// The kept game, which Vera wins 234 to 149 on Short, cut to its first balls. It has 33 in all.
+pub fn kept_game(balls: Size) -> Game {
+  saved = json.try_decode<Memory>(finished_save)?.game else panic("the kept save has no game")
+  game_after(saved.pattern, saved.seed, saved.shots[..balls])
+}
+
+pub fn open_kept(balls: Size) -> BrowserTab { open_saved(kept_game(balls), :vera) }
+
 pub fn stored_game(tab: BrowserTab) -> SavedGame? {
   json.decode<Memory>(try tab.stored(:local, storage_key)).game
 }
@@ -58,6 +68,8 @@ pub fn set_shot(tab: BrowserTab, board: Int, angle: Int, speed: Int, spin: Int) 
 }
 
 pub fn readings(tab: BrowserTab) -> List<Text> { tab.texts(css(".slider b")) }
+
+pub fn shown_traffic(tab: BrowserTab) -> Text { tab.texts(css(".traffic")).join("") }
 
 // Bowls, and jumps to the player's next ball.
 pub fn bowl(tab: BrowserTab) {

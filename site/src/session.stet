@@ -8,6 +8,8 @@ import ./rules/pattern { Pattern }
 import ./rules/rival { Rival }
 import ./rules/saved { SavedGame }
 import ./rules/shot { Shot }
+import ./rules/track
+import ./rules/traffic
 import ./rules/vector { Vector }
 import ./sound
 
@@ -48,6 +50,9 @@ pub live fresh_oil = Frozen.of(@pattern.fresh())
 
 // Where the player's line would go if nobody had bowled yet.
 pub live guide = Run.of(@line, @fresh_oil)
+
+pub live tracks = track.all_in(@game)
+pub live line_traffic = traffic.on(@guide, @pattern, @tracks)
 
 fn new_game(oiled: Pattern) -> Game { Game(oiled, u32(Random.below(1 << 32))) }
 

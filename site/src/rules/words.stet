@@ -45,10 +45,12 @@ pub fn outcome_and_leave(delivery: Delivery) -> Text {
   "{outcome(delivery)}, leaving the {pins(delivery.left)}"
 }
 
+fn decimal(tenths: Int) -> Text { "{tenths / 10}.{tenths % 10}" }
+
 // A distance in tenths of a board, positive to the left.
-pub fn boards(tenths: Int) -> Text {
-  "{tenths.abs() / 10}.{tenths.abs() % 10} boards {side(tenths > 0)}"
-}
+pub fn boards(tenths: Int) -> Text { "{decimal(tenths.abs())} boards {side(tenths > 0)}" }
+
+pub fn traffic(tenths: Int) -> Text { "Traffic: {decimal(tenths)}" }
 
 pub fn verdict(drift: Drift) -> Text {
   if drift.is_noticeable() { "Drifted {boards(drift.tenths())}" } else { "Held its line" }

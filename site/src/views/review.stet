@@ -4,6 +4,7 @@ import /site/src/draw/oil_map { Layer, OilMap }
 import /site/src/rules/drift { Drift }
 import /site/src/rules/game { Delivery, Game }
 import /site/src/rules/score { frame_count }
+import /site/src/rules/traffic
 import /site/src/rules/words
 import /site/src/session
 import ./map_picture { MapPicture }
@@ -121,8 +122,10 @@ view Ball(ball: Studied, is_chosen: Bool, on.choose) {
       <small class.drifted={drift.is_noticeable()}>{words.verdict(drift)}</small>
     </button>
     if is_chosen {
+      tenths = traffic.on(drift.on_fresh, session.game.pattern, session.tracks[..ball.number])
       <div class="why">
         <p class="muted">{words.shot_line(delivery.shot)}</p>
+        <p class="traffic muted">{words.traffic(tenths)}</p>
         <p>{words.observation(drift)}</p>
         for sentence in words.explanation(drift, delivery, session.rival.label) {
           <p>{sentence}</p>

@@ -1,6 +1,8 @@
 import test_tabs { BrowserTab, css, wait }
 import /site/src/draw/oil_map { Plot }
-import /site/src/helpers { bowl, game_after, marks, open_alley, open_saved, set_shot }
+import /site/src/helpers {
+  bowl, game_after, marks, open_alley, open_kept, open_saved, set_shot, shown_traffic,
+}
 import /site/src/rules/ball { Run }
 import /site/src/rules/game { Game }
 import /site/src/rules/pattern { Pattern }
@@ -49,6 +51,7 @@ test "a whole game ends with a map of each frame's oil" {
   expect is_bare(color_on_map(tab, 35.0, 20.5))
   expect tab.texts(css(".why p")) == [
     "Board 39 · straight · 12 mph · no spin",
+    "Traffic: 18.0",
     "It reached board 39.0.",
     "With no spin, it would have gone straight on any oil.",
   ]
@@ -75,7 +78,7 @@ test "each frame lists its balls, and draws and explains the one that's chosen" 
   last = in_frame[in_frame.size - 1]
   run = Run.of(last.shot, last.oil)
   reached = run.entry_board() else panic("it's in the gutter")
-  expect tab.texts(css(".why p"))[1]
+  expect tab.texts(css(".why p"))[2]
     == "It reached board {reached.to_fixed(1)}, where fresh oil would have taken it to board 17.7."
   expect tab.texts(css(".chosen small"))
     == ["Drifted {(reached.round_to(1) - 17.7).to_fixed(1)} boards left"]
@@ -139,4 +142,15 @@ test "each frame's tab has that frame's oil, and the drift of the player's first
   })
 
   expect 30 == starts[0] < starts[1] < starts[2]
+}
+
+test "the chosen ball has the traffic that its shot had just before it was bowled" {
+  tab = open_kept(33)
+  for (frame, expected) in [(10, "16.1"), (5, "8.0"), (1, "0.0")] {
+    choose_frame(tab, frame)
+    expect shown_traffic(tab) == "Traffic: {expected}"
+  }
+
+  tab.click(css(".balls li:last-child button"))
+  expect tab.texts(css(".chosen .who")) == ["Vera"] and shown_traffic(tab) == "Traffic: 1.0"
 }

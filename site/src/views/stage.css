@@ -18,6 +18,20 @@ canvas.aimable {
   touch-action: none;
 }
 
+.traffic p {
+  position: absolute;
+  inset: 0.4rem 0.4rem auto auto;
+  margin: 0;
+  padding: 0.2em 0.7em;
+  border: 1px solid var(--border);
+  border-radius: var(--radius);
+  background: rgb(11 12 28 / 0.9);
+  font-size: clamp(0.85rem, 3cqh, 1.05rem);
+  font-variant-numeric: tabular-nums;
+  font-weight: 700;
+  pointer-events: none;
+}
+
 .callout {
   position: absolute;
   inset: auto 0 12%;

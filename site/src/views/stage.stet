@@ -61,6 +61,9 @@ pub view Stage() {
       on.pointercancel={dragging.end(edit @drag, event, is_canceled: true)}
     ></canvas>
     if session.can_bowl { <DeckMap/> }
+    <div class="traffic" role="status">
+      if session.can_bowl { <p>{words.traffic(session.line_traffic)}</p> }
+    </div>
     <div class="callout" role="status">
       if session.playing is some(shown) { <Callout number={shown.number}/> }
     </div>
