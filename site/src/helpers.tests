@@ -71,6 +71,8 @@ pub fn readings(tab: BrowserTab) -> List<Text> { tab.texts(css(".slider b")) }
 
 pub fn shown_traffic(tab: BrowserTab) -> Text { tab.texts(css(".traffic")).join("") }
 
+pub fn are_tracks_on(tab: BrowserTab) -> Bool { tab.attribute("Tracks", "aria-pressed") == "true" }
+
 // Bowls, and jumps to the player's next ball.
 pub fn bowl(tab: BrowserTab) {
   tab.click("Bowl")

@@ -1,10 +1,11 @@
 // Playing from the keyboard.
 import browser
 import widgets/shortcuts { Command }
+import ./memory
 import ./rules/shot { angle_step, spin_step }
 import ./session
 
-pub type Move = board(Int) | angle(Int) | speed(Int) | spin(Int) | bowl | skip
+pub type Move = board(Int) | angle(Int) | speed(Int) | spin(Int) | tracks | bowl | skip
 
 pub const commands: List<Command<Move>> = [
   Command { id: :board(1), label: "Move left", keys: "left" },
@@ -15,6 +16,7 @@ pub const commands: List<Command<Move>> = [
   Command { id: :speed(-1), label: "Slower", keys: "s" },
   Command { id: :spin(-spin_step), label: "Spin left", keys: "q" },
   Command { id: :spin(spin_step), label: "Spin right", keys: "e" },
+  Command { id: :tracks, label: "Show or hide tracks", keys: "t" },
   Command { id: :bowl, label: "Bowl", keys: "space" },
   Command { id: :skip, label: "Skip ahead", keys: "escape" },
 ]
@@ -28,6 +30,7 @@ pub fn press(event: KeyEvent) {
     :angle(amount) => session.set_line(session.line.nudged(angle: amount))
     :speed(amount) => session.set_line(session.line.nudged(speed: amount))
     :spin(amount) => session.set_line(session.line.nudged(spin: amount))
+    :tracks => if not event.repeat { memory.set_shows_tracks(not memory.shows_tracks) }
     :bowl => if not event.repeat { session.bowl() }
     :skip => session.skip()
   }

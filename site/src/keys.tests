@@ -1,5 +1,5 @@
 import test_tabs { becomes_true, wait }
-import ./helpers { marks, open_alley, readings }
+import ./helpers { are_tracks_on, marks, open_alley, readings }
 
 with test_tabs
 
@@ -42,4 +42,15 @@ test "the help takes the keys while it's open, and Space bowls once it has close
   expect tab.value("Board") == "20" and tab.is_enabled("Bowl")
   tab.press("space")
   expect tab.is_disabled("Bowl")
+}
+
+test "T turns Tracks over once however long it's held, even while a ball rolls" {
+  tab = open_alley()
+  tab.key_down("t")
+  tab.key_repeat("t")
+  tab.key_up("t")
+  expect are_tracks_on(tab)
+  tab.press("space")
+  tab.press("t")
+  expect not are_tracks_on(tab) and tab.is_disabled("Bowl")
 }

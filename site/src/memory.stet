@@ -12,6 +12,7 @@ pub data Memory {
   best_score: Int? = none,
   is_muted: Bool = false,
   has_dropped_game: Bool = false,
+  shows_tracks: Bool = false,
 }
 
 pub Memory is Json
@@ -29,6 +30,7 @@ fn recall(text: Str) -> Memory? {
     best_score: if best is some(score) and 0 <= score <= perfect_score { score } else { none },
     is_muted: only("is_muted", stored)?.is_muted else false,
     has_dropped_game: with_game is none or was_dropped,
+    shows_tracks: only("shows_tracks", stored)?.shows_tracks else false,
   }
 }
 
@@ -42,6 +44,7 @@ live slot = storage.slot("the-lane-is-changing", Memory {}, from_text: recall)
 pub live game = @slot.value.game
 pub live best_score = @slot.value.best_score
 pub live is_muted = @slot.value.is_muted
+pub live shows_tracks = @slot.value.shows_tracks
 
 // Whether a game was saved, even one that can't be read.
 pub live had_game = @game is not none or @slot.value.has_dropped_game
@@ -55,6 +58,8 @@ pub live has_newer_game = @game != @seen_game
 pub fn mark_game_seen() { @seen_game = @game }
 
 pub fn set_muted(muted: Bool) { @slot.change(it => it.is_muted = muted) }
+
+pub fn set_shows_tracks(shows: Bool) { @slot.change(it => it.shows_tracks = shows) }
 
 pub fn keep_game(saved: SavedGame) {
   @slot.change(it => (it.game, it.has_dropped_game) = (copy saved, false))

@@ -1,5 +1,8 @@
 import test_tabs { css }
-import ./helpers { bowl_gutter_ball, marks, open_stored, says_game_was_lost }
+import ./helpers {
+  are_tracks_on, bowl_gutter_ball, kept_game, marks, open_saved, open_stored, says_game_was_lost,
+  storage_key,
+}
 
 const unreadable_game = `{"game":{"pattern":"house","rival":"rex","seed":1,"shots":[{"board":99}]},"best_score":212,"is_muted":true}`
 
@@ -29,6 +32,19 @@ test "a sound setting that can't be read doesn't cost the best score when it's s
   tab.click("Mute")
   tab.reload()
   expect tab.is_visible("Your best: 212") and tab.is_visible("Unmute")
+}
+
+test "a tracks setting that can't be read is off, and costs nothing else" with test_tabs {
+  tab = open_saved(kept_game(11), :vera, best_score: 212)
+  tab.click("Mute")
+  tab.press("t")
+  (cards, stored) = (marks(tab, "you"), tab.stored(:local, storage_key) else "")
+  expect are_tracks_on(tab)
+  tab.store(:local, storage_key, stored.replace(`"shows_tracks":true`, `"shows_tracks":"maybe"`))
+  tab.reload()
+  expect not are_tracks_on(tab) and marks(tab, "you") == cards and cards[3] == "72"
+  expect tab.is_visible("Your best: 212") and tab.is_visible("Unmute")
+  expect not says_game_was_lost(tab)
 }
 
 fn best_of(stored: Str) -> Int? { recall(`{"best_score":` + stored + "}")?.best_score }
@@ -63,17 +79,20 @@ fn as_score(stored: json.Sample) -> Int? {
   }
 }
 
-test "each part of a save is read, whatever is stored in the other two" (
+test "each part of a save is read, whatever is stored in the others" (
   stored: StoredGame,
   odd_score: json.Sample,
   odd_sound: json.Sample,
+  odd_tracks: json.Sample,
 ) {
   score = each(odd_score, json.Sample.int(212))
   sound = each(odd_sound, json.Sample.bool(true))
+  tracks = each(odd_tracks, json.Sample.bool(true))
   members = [
     "\"game\":{stored.text()}",
     "\"best_score\":{score.tree().json()}",
     "\"is_muted\":{sound.tree().json()}",
+    "\"shows_tracks\":{tracks.tree().json()}",
   ]
 
   recalled = recall("\{{members.join(",")}}") else Memory {}
@@ -81,4 +100,5 @@ test "each part of a save is read, whatever is stored in the other two" (
   expect recalled.has_dropped_game == (stored is not :sound(_) and stored.text() != "null")
   expect recalled.best_score == as_score(score)
   expect recalled.is_muted == (sound is :bool(true))
+  expect recalled.shows_tracks == (tracks is :bool(true))
 }

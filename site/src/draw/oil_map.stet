@@ -124,13 +124,11 @@ fn OilMap.paint_pins(self, pen: CanvasRenderingContext2D, plot: Plot) {
   }
 }
 
-// A line stops at the head pin, or where the ball drops into the gutter.
 fn follow(pen: CanvasRenderingContext2D, plot: Plot, run: Run) {
   pen.begin_path()
-  for ball in run.balls[..run.tick_at(lane.head_pin_y)] {
-    (x, y) = plot.at(ball.position)
+  for place in run.path() {
+    (x, y) = plot.at(place)
     pen.line_to(x, y)
-    if ball.is_in_gutter() { break }
   }
 }
 

@@ -2,9 +2,11 @@
 import browser
 import /site/src/rules/lane
 import /site/src/rules/pin { Pin }
+import /site/src/rules/track { Track }
 import /site/src/rules/vector { Vector }
 import ./alley
 import ./camera { Camera }
+import ./colors
 import ./pins
 import ./sphere { Sphere }
 import ./surface { Surface }
@@ -18,7 +20,7 @@ pub data Scene {
   trail_color: Text = "",
 }
 
-pub fn Scene.paint(self, surface: Surface, zoom: F64) {
+pub fn Scene.paint(self, surface: Surface, zoom: F64, tracks: [Track]) {
   (pen, camera) = (surface.pen, Camera(surface.width, surface.height, zoom))
   alley.paint_wall(pen, camera)
   for lanes_over in [-2.0, 2.0, -1.0, 1.0] {
@@ -29,7 +31,15 @@ pub fn Scene.paint(self, surface: Surface, zoom: F64) {
   alley.paint_lane(pen, camera, 0.0)
   alley.paint_approach(pen, camera)
 
-  paint_line(pen, camera, @trail, @trail_color, is_dotted: false)
+  // A track is faint, so that boards that several balls have used show darker.
+  pen.global_alpha = 0.55
+  for it in tracks { paint_line(pen, camera, it.places, colors.of(it.bowler, 42), width: 2.0) }
+  pen.global_alpha = 1
+
+  paint_line(pen, camera, @trail, @trail_color)
+
+  // A pale rim sets each dot off from the tracks beneath it.
+  if not tracks.is_empty() { paint_line(pen, camera, @guide, "#fffdf6", width: 7.5, is_dotted: true) }
   paint_line(pen, camera, @guide, "#22305c", is_dotted: true)
   pen.global_alpha = 0.16
   @paint_pieces(pen, camera, mirror: -1.0)
@@ -51,7 +61,8 @@ fn paint_line(
   camera: Camera,
   places: [Vector],
   color: Str,
-  is_dotted: Bool,
+  width: F64 = 4.0,
+  is_dotted: Bool = false,
 ) {
   pen.save()
   pen.begin_path()
@@ -65,7 +76,7 @@ fn paint_line(
 
   if is_dotted { pen.set_line_dash([0.1, 9.0]) }
   pen.line_cap = :round
-  pen.line_width = 4
+  pen.line_width = width
   pen.stroke_style = color
   pen.stroke()
   pen.restore()

@@ -178,6 +178,17 @@ pub fn Run.entry_board(self) -> F64? {
   if x.abs() > lane.half_width { none } else { lane.board_at(x) }
 }
 
+// Where the ball is at each tick, until it reaches the head pin or drops into the gutter.
+pub fn Run.path(self) -> List<Vector> {
+  var places = List<Vector>()
+  for ball in @balls[..@tick_at(lane.head_pin_y)] {
+    places.push(ball.position)
+    if ball.is_in_gutter() { break }
+  }
+
+  places
+}
+
 // The board under the ball at each foot, until it reaches the pins or drops into the gutter.
 pub fn Run.track(self) -> List<Board> {
   claim 1 <= result.size <= lane.feet

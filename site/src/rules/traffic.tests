@@ -2,7 +2,7 @@ import ./shot { Shot }
 
 // A ball that ran down one board for this many feet.
 fn along(board: Board, feet: Size) -> Track {
-  Track { bowler: :rival, boards: List.filled(feet, board) }
+  Track { bowler: :rival, boards: List.filled(feet, board), places: [] }
 }
 
 fn on_board_ten(pattern: Pattern, earlier: [Track]) -> Int {

@@ -31,8 +31,24 @@ h2 {
   width: 100%;
 }
 
-.bowl {
+/* They share one row, so that a phone has room for them all. */
+.buttons {
+  display: flex;
+  gap: 0.4rem;
+}
+
+.buttons button {
   min-height: 2.9rem;
+  padding-inline: 0.7rem;
+}
+
+.buttons [aria-pressed="true"] {
+  border-color: var(--you);
+  background: color-mix(in srgb, var(--you) 22%, transparent);
+}
+
+.bowl {
+  flex: 1;
   font: italic 800 1.2rem var(--font-heading);
   letter-spacing: 0.04em;
 }
@@ -44,5 +60,5 @@ h2 {
     padding: 0.7rem 0.8rem;
   }
 
-  h2, .bowl { grid-column: 1 / -1 }
+  h2, .buttons { grid-column: 1 / -1 }
 }

@@ -1,4 +1,5 @@
-// The four things that the player chooses, and the button that lets the ball go.
+// The four things that the player chooses, and the buttons beneath them.
+import /site/src/memory
 import /site/src/rules/game { Bowler }
 import /site/src/rules/lane
 import /site/src/rules/shot { Shot }
@@ -49,14 +50,22 @@ pub view Controls() {
       amount={@shown.spin}
       on.move={set_line(Shot { ..session.line, spin: value })}
     />
-    <button
-      id="bowl"
-      class="primary bowl"
-      disabled={not session.can_bowl}
-      on.click={session.bowl()}
-    >
-      "Bowl"
-    </button>
+    <div class="buttons">
+      <button
+        aria-pressed={memory.shows_tracks}
+        on.click={memory.set_shows_tracks(not memory.shows_tracks)}
+      >
+        "Tracks"
+      </button>
+      <button
+        id="bowl"
+        class="primary bowl"
+        disabled={not session.can_bowl}
+        on.click={session.bowl()}
+      >
+        "Bowl"
+      </button>
+    </div>
   </section>
 }
 

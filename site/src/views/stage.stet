@@ -5,6 +5,7 @@ import /site/src/dragging { Drag }
 import /site/src/draw/scene { Scene }
 import /site/src/draw/sphere { Sphere }
 import /site/src/draw/surface { Surface }
+import /site/src/memory
 import /site/src/playback
 import /site/src/rules/ball { Ball }
 import /site/src/rules/drift { Drift }
@@ -31,6 +32,16 @@ live scene = match session.playing {
 
 live zoom = session.playing?.zoom_at(session.tick) else session.lingering_zoom
 
+live tracks = if memory.shows_tracks { session.tracks } else { [] }
+
+// What a screen reader says for the picture.
+live description = if @tracks.is_empty() {
+  "The lane, from behind the foul line"
+} else {
+  yours = @tracks.count(it => it.bowler == :you)
+  "The lane, from behind the foul line, with {@tracks.size.with_noun("track", "tracks")}, {yours} of them yours"
+}
+
 pub view Stage() {
   var resizes = 0
 
@@ -38,21 +49,21 @@ pub view Stage() {
   var drag: Drag? = none
 
   task paint {
-    restart on @scene, @zoom, @resizes
+    restart on @scene, @zoom, @tracks, @resizes
 
     await next_draw()
     surface = Surface.of(document.element("canvas#lane")) else return
 
     // For someone who has asked for less motion, the camera cuts instead of gliding.
     is_calm = Window.matches_media("(prefers-reduced-motion: reduce)")
-    @scene.paint(surface, if is_calm { @zoom.round() } else { @zoom })
+    @scene.paint(surface, if is_calm { @zoom.round() } else { @zoom }, @tracks)
   }
 
   <section class="stage" aria-label="Lane">
     <canvas
       id="lane"
       role="img"
-      aria-label="The lane, from behind the foul line"
+      aria-label={@description}
       on.mount={ResizeObserver(_ => @resizes += 1).observe(element)}
       class.aimable={session.can_bowl}
       on.pointerdown={dragging.start(edit @drag, event)}
