@@ -1,4 +1,5 @@
 import ./pattern { Pattern }
+import ./trials
 
 test "a straight ball is aimed by plain geometry" {
   // Twelve inches across in 720 is 0.955 degrees.
@@ -22,4 +23,20 @@ test "a board that's out of a shot's reach gets no aim" {
   (fresh, tip) = (Pattern.house.fresh(), Pattern.house.tip)
   expect at_board(17.7, Shot { ..tip, angle: 0 }, fresh) == tip
   expect at_board(each(-1.0, 3.0, 41.0), tip, fresh) is none
+}
+
+test "the angle nearest the pocket is found even where the search by halves stops short of it" {
+  (board, speed, spin, by_halves, nearest) =
+    each((33, 22, 400, -88, -98), (11, 21, -425, 116, 110), (12, 18, -325, 172, 174))
+
+  (hook, fresh) = (Shot { board, angle: 0, speed, spin }, Pattern.house.fresh())
+  expect at_board(hook.pocket(), hook, fresh)?.angle == by_halves
+  expect at_pocket(hook, fresh) == Shot { ..hook, angle: nearest }
+}
+
+// slow/angles.stet does this for every board, speed and spin.
+test "no angle on the slider ends nearer the pocket" (pattern: Pattern, line: Shot) {
+  set_time_limit(120s)
+  fresh = pattern.fresh()
+  expect at_pocket(line, fresh) == trials.best_of_every_angle(line, fresh)
 }

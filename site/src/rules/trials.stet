@@ -1,4 +1,4 @@
-// Measures how often a line strikes, for the tests and slow/sweep.stet. The page doesn't use it.
+// Tries lines out at length, for the tests and the programs in slow/. The page doesn't use it.
 import random
 import ./aim
 import ./ball { Run }
@@ -66,6 +66,19 @@ pub fn Tally.keeps_winning(self) -> Bool { 2 * @early >= @frames and 3 * @late >
 // The same shot, turned to reach a board at the head pin on fresh oil, or as near to it as it can.
 pub fn aimed_at(board: F64, line: Shot, pattern: Pattern) -> Shot {
   aim.through(Vector { x: lane.x_of(board), y: lane.head_pin_y }, line, pattern.fresh())
+}
+
+// What `aim.at_pocket` should give on fresh oil, found by trying every angle on the slider.
+pub fn best_of_every_angle(line: Shot, fresh: Oil) -> Shot? {
+  pocket = if line.spin > 0 { 40.0 - 17.7 } else { 17.7 }
+  var misses = List<(Shot, F64)>()
+  for angle in -400..=400 by 2 {
+    reached = Run.of(Shot { ..line, angle }, fresh).entry_board() else continue
+    misses.push((Shot { ..line, angle }, (reached - pocket).abs()))
+  }
+
+  (nearest, missed_by) = try misses.min_by(it => it.1)
+  if missed_by > 0.5 { none } else { nearest }
 }
 
 // Most lines are nowhere near a limit, so the two searches below stop once that's clear.
