@@ -3,6 +3,7 @@ import ./memory
 import ./playback { Playback, Stretch }
 import ./rules/aim
 import ./rules/ball { Run }
+import ./rules/fresh_line
 import ./rules/game { Bowler, Game }
 import ./rules/pattern { Pattern }
 import ./rules/rival { Rival }
@@ -39,9 +40,13 @@ var is_skipping = false
 var strike_line = last_strike_line(@game)
 var spare_line = shot.straight_ball
 
+// Whether Fresh line found no board, and the player has neither changed their line nor bowled since.
+pub var has_no_fresh_line = false
+
 pub live is_spare = 0 < @game.side(:you).standing.size < 10
 pub live line = if @is_spare { @spare_line } else { @strike_line }
 pub live can_bowl = @game.turn() == Bowler.you and not take_turns.running
+pub live can_bowl_at_ten = @can_bowl and not @is_spare
 pub live is_busy = take_turns.running
 pub live is_over = @game.turn() is none and not take_turns.running
 
@@ -54,6 +59,14 @@ pub live guide = Run.of(@line, @fresh_oil)
 pub live tracks = track.all_in(@game)
 pub live line_traffic = traffic.on(@guide, @pattern, @tracks)
 
+// Aiming from every board is slow, so it follows just these two parts of the line, and not a drag.
+live speed = @line.speed
+live spin = @line.spin
+live candidates = fresh_line.candidates(@speed, @spin, @pattern, @tracks)
+
+// What Fresh line would set now.
+pub live suggestion = if @can_bowl_at_ten { fresh_line.least_used(@candidates, @line.board) } else { none }
+
 fn new_game(oiled: Pattern) -> Game { Game(oiled, u32(Random.below(1 << 32))) }
 
 fn last_strike_line(resumed: Game) -> Shot {
@@ -65,6 +78,7 @@ pub fn start(chosen_pattern: Pattern, chosen_rival: Rival) {
   (@game, @rival) = (new_game(chosen_pattern), chosen_rival)
   (@playing, @lingering_zoom) = (none, 0.0)
   (@strike_line, @spare_line) = (chosen_pattern.tip, shot.straight_ball)
+  @has_no_fresh_line = false
   save(@game)
 }
 
@@ -96,6 +110,7 @@ fn catch_up(newer: Game) {
   @has_lost_game = false
   (@game, @rival) = (newer, memory.game?.rival else @rival)
   (@strike_line, @spare_line) = (last_strike_line(newer), shot.straight_ball)
+  @has_no_fresh_line = false
 }
 
 task keep_score {
@@ -106,7 +121,13 @@ task keep_score {
 
 pub fn set_line(shot: Shot) {
   if not @can_bowl { return }
+  if shot != @line { @has_no_fresh_line = false }
   if @is_spare { @spare_line = shot } else { @strike_line = shot }
+}
+
+pub fn take_fresh_line() {
+  if not @can_bowl_at_ten { return }
+  if @suggestion is some(found) { set_line(found.shot) } else { @has_no_fresh_line = true }
 }
 
 // Turns the line so that its guide passes through a place.
@@ -115,6 +136,7 @@ pub fn aim_at(place: Vector) { set_line(aim.through(place, @line, @fresh_oil)) }
 pub fn bowl() {
   if not @can_bowl { return }
   sound.wake()
+  @has_no_fresh_line = false
   take_turns(@line)
 }
 

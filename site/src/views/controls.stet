@@ -57,6 +57,9 @@ pub view Controls() {
       >
         "Tracks"
       </button>
+      <button disabled={not session.can_bowl_at_ten} on.click={session.take_fresh_line()}>
+        "Fresh line"
+      </button>
       <button
         id="bowl"
         class="primary bowl"

@@ -18,18 +18,34 @@ canvas.aimable {
   touch-action: none;
 }
 
-.traffic p {
+.traffic, .no-line {
   position: absolute;
+  pointer-events: none;
+}
+
+.traffic {
   inset: 0.4rem 0.4rem auto auto;
+  font-size: clamp(0.85rem, 3cqh, 1.05rem);
+  font-variant-numeric: tabular-nums;
+  font-weight: 700;
+}
+
+/* It lies over the boards' numbers, so that it's in view on a phone and moves no control. */
+.no-line {
+  inset: auto 0.2rem 0.2rem;
+  display: grid;
+  justify-items: center;
+  color: var(--gold);
+  font-size: clamp(0.75rem, 3cqh, 1rem);
+  text-align: center;
+}
+
+.traffic p, .no-line p {
   margin: 0;
   padding: 0.2em 0.7em;
   border: 1px solid var(--border);
   border-radius: var(--radius);
   background: rgb(11 12 28 / 0.9);
-  font-size: clamp(0.85rem, 3cqh, 1.05rem);
-  font-variant-numeric: tabular-nums;
-  font-weight: 700;
-  pointer-events: none;
 }
 
 .callout {
