@@ -1,6 +1,7 @@
 // How shots and their results are put into words.
 import ./aim
 import ./drift { Drift }
+import ./fresh_line { Line }
 import ./game { Delivery }
 import ./oil { Oil }
 import ./pin
@@ -131,6 +132,16 @@ const worn_out_allowance = 6
 const worn_out =
   "This line is worn out. Move to boards that no ball has used, and aim the dots at the pocket."
 
+const out_of_reach = "This line can't be aimed far enough"
+
+// Whether a piece of advice leaves the player no choice but to move.
+pub fn calls_for_a_move(said: Str) -> Bool { said == worn_out or said.starts_with(out_of_reach) }
+
+pub fn suggestion(line: Line) -> Text {
+  aimed = angle(line.shot.angle).lower_ascii()
+  "Fresh line is board {line.shot.board}, {aimed}, with traffic {decimal(line.traffic)}."
+}
+
 // What to try with the next strike ball. The dots show its line on `fresh` oil.
 pub fn advice(drift: Drift, bowled: Shot, fresh: Oil) -> Text {
   // The player is never told to aim 6 or more boards from the pocket.
@@ -161,7 +172,7 @@ pub fn advice(drift: Drift, bowled: Shot, fresh: Oil) -> Text {
   if allowance.abs() >= worn_out_allowance { return worn_out }
   way = side(allowance > 0)
   if aim.at_board(bowled.pocket() + F64(allowance), bowled, fresh) is none {
-    return "This line can't be aimed far enough {way} to allow for the drift. Move to boards that no ball has used."
+    return "{out_of_reach} {way} to allow for the drift. Move to boards that no ball has used."
   }
 
   "For a strike, aim the dots about {allowance.abs().with_noun("board", "boards")} {way} of the pocket, since the lane is still drying. Or move to boards that no ball has used."

@@ -9,6 +9,10 @@ expect boards(23) == "2.3 boards left" and boards(-5) == "0.5 boards right"
 expect angle(-105) == "1.05° left" and angle(2) == "0.02° right" and angle(0) == "Straight"
 expect spin(-325) == "325 rpm left" and spin(25) == "25 rpm right" and spin(0) == "None"
 expect pins([4, 7, 10]) == "4-7-10"
+expect traffic(0) == "Traffic: 0.0" and traffic(161) == "Traffic: 16.1"
+
+expect suggestion(Line { shot: shot.straight_ball, traffic: 24 })
+  == "Fresh line is board 20, straight, with traffic 2.4."
 
 expect final_score(201, 180, "Rex") == "You win, 201 to 180"
 expect final_score(90, 180, "Rex") == "Rex wins, 180 to 90"
@@ -116,6 +120,23 @@ test "a line that can't be aimed far enough is only called worn out from 6 board
   expect advice(Drift { ..held, from_drying: 46 }, near_gutter, fresh)
     == "This line can't be aimed far enough right to allow for the drift. Move to boards that no ball has used."
   expect advice(Drift { ..held, from_drying: 47 }, near_gutter, fresh) == worn_out
+}
+
+test "only a line that's worn out or can't be aimed calls for a move" {
+  (_, held) = opener()
+  fresh = Pattern.house.fresh()
+  (tenths, board, spin, expected) = each(
+    (47, 20, -325, true),
+    (46, 10, -325, true),
+    (46, 20, -325, false),
+    (0, 20, -325, false),
+    (80, 20, -200, false),
+    (0, 20, 0, false),
+  )
+
+  said =
+    advice(Drift { ..held, from_drying: tenths }, Shot { ..Pattern.house.tip, board, spin }, fresh)
+  expect calls_for_a_move(said) == expected
 }
 
 test "a weak hook is told to spin more, however far it drifts" {

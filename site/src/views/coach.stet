@@ -21,8 +21,18 @@ pub view Coach() {
 }
 
 view LastBall(delivery: Delivery, drift: Drift) {
+  advice = words.advice(drift, delivery.shot, session.fresh_oil)
+
   <small>"Frame {delivery.frame + 1}: {words.outcome_and_leave(delivery)}"</small>
   <h2 class.drifted={drift.is_noticeable()}>{words.verdict(drift)}</h2>
   <p>{words.observation(drift)}</p>
-  <p class="advice">{words.advice(drift, delivery.shot, session.fresh_oil)}</p>
+  <p class="advice">{advice}</p>
+  if words.calls_for_a_move(advice) { <Suggestion/> }
+}
+
+// It follows the controls, so it's a view of its own, and a drag doesn't work out the advice again.
+view Suggestion() {
+  line = session.suggestion else return
+
+  <p class="advice">{words.suggestion(line)}</p>
 }

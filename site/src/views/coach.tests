@@ -1,5 +1,8 @@
 import test_tabs { BrowserTab, css }
-import /site/src/helpers { bowl, bowl_gutter_ball, game_after, open_alley, open_saved, set_shot }
+import /site/src/helpers {
+  bowl, bowl_gutter_ball, game_after, open_alley, open_kept, open_saved, readings, set_shot,
+  shown_traffic,
+}
 import /site/src/rules/pattern { Pattern }
 import /site/src/rules/trials
 
@@ -9,6 +12,13 @@ const worn_out =
   "This line is worn out. Move to boards that no ball has used, and aim the dots at the pocket."
 
 fn coach(tab: BrowserTab) -> List<Text> { tab.texts(css(".coach > *")) }
+
+// Presses Fresh line, and gives the coach's sentence for what the controls then show.
+fn named_by_pressing(tab: BrowserTab) -> Text {
+  tab.click("Fresh line")
+  (shown, traffic) = (readings(tab), shown_traffic(tab).replace("Traffic:", "traffic"))
+  "Fresh line is board {shown[0]}, {shown[1].lower_ascii()}, with {traffic}."
+}
 
 test "the coach reports on the last strike ball, and not on a spare" {
   tab = open_alley()
@@ -59,4 +69,27 @@ test "the coach calls the opening line worn out once it drifts 8 boards on Long"
     "It reached board 25.5, where fresh oil would have taken it to board 17.7.",
     worn_out,
   ]
+}
+
+test "the coach names the line that Fresh line would set, as the controls move" {
+  tab = open_kept(18)
+  expect coach(tab)[3..] == [worn_out, "Fresh line is board 10, 1.84° right, with traffic 0.0."]
+  for (board, speed, spin) in [(5, 20, 400), (39, 17, -325), (17, 14, -300)] {
+    before = coach(tab)[4]
+    set_shot(tab, board, 0, speed, spin)
+    said = coach(tab)[4]
+    expect said != before and said == named_by_pressing(tab)
+  }
+}
+
+test "the coach names no line if no board will do, while a ball rolls, or at a spare" {
+  tab = open_kept(18)
+  set_shot(tab, 17, 236, 12, -500)
+  expect coach(tab)[3..] == [worn_out]
+  set_shot(tab, 17, 236, 17, -325)
+  expect coach(tab).size == 5
+  tab.click("Bowl")
+  expect coach(tab)[3..] == [worn_out]
+  tab.reload()
+  expect tab.has_text(css(".controls h2"), "Pick up the") and coach(tab)[3..] == [worn_out]
 }
