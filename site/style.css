@@ -92,7 +92,8 @@ h1 em {
 
 @media (max-width: 1000px) and (orientation: portrait) {
   .play {
-    grid-template: max(17rem, 100dvh - 25rem) auto / minmax(0, 1fr);
+    /* On a short phone, the lane gives up some of its height to keep the buttons in view. */
+    grid-template: max(clamp(12rem, 100dvh - 21.5rem, 17rem), 100dvh - 25rem) auto / minmax(0, 1fr);
     gap: 0.5rem;
   }
 

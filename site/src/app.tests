@@ -1,7 +1,11 @@
-import test_tabs { BrowserTab, becomes_true, css, role, wait }
+import json
+import test_tabs { BrowserTab, becomes_true, css, open_blank_tab, role, wait }
 import ./helpers {
-  bowl, game_after, lost_game_notice, open_alley, open_saved, open_stored, readings, set_shot,
+  are_tracks_on, bowl, game_after, kept_game, lost_game_notice, open_alley, open_saved, open_stored,
+  readings, set_shot, storage_key,
 }
+import ./memory { Memory }
+import ./rules/saved { SavedGame }
 import ./rules/shot
 
 with test_tabs
@@ -120,6 +124,43 @@ test "the whole lane and the Bowl button are in view on a screen of any shape" {
   }
 
   expect tab.bounding_box(css("#lane")).height > 250.0
+}
+
+test "a phone has the lane, the three buttons and the traffic in view, and they work by touch" {
+  set_time_limit(120s)
+  (width, height) = each((390, 800), (375, 667), (340, 700), (320, 568), (844, 390), (667, 375))
+  tab = open_blank_tab()
+  tab.add_touch_screen()
+  tab.store(:local, storage_key, json.encode(Memory { game: SavedGame.of(kept_game(18), :vera) }))
+  tab.visit("/")
+  tab.set_frame_rate(4)
+  tab.resize(width, height)
+  expect not tab.overflows_horizontally(css("html"))
+  expect not tab.overflows_horizontally(css(".controls"))
+  buttons = ["Tracks", "Fresh line", "Bowl"].map(button => tab.bounding_box(button))
+  expect buttons.all(box => box.width >= 44.0 and box.height >= 44.0)
+  for box in buttons + [tab.bounding_box(css("#lane")), tab.bounding_box(css(".traffic p"))] {
+    expect box.y >= 0.0 and box.y + box.height <= F64(height) and box.x + box.width <= F64(width)
+  }
+
+  tab.tap("Tracks")
+  tab.tap("Fresh line")
+  expect are_tracks_on(tab) and readings(tab)[..2] == ["10", "1.84° right"]
+  expect tab.texts(role(:status)).has("Traffic: 0.0")
+
+  // The words that no board will do are in view too, and move nothing.
+  set_shot(tab, 10, 184, 12, -500)
+  tab.tap("Fresh line")
+  words = tab.bounding_box(css(".no-line p"))
+  expect words.y >= 0.0 and words.y + words.height <= F64(height)
+  expect tab.bounding_box("Bowl") == buttons[2]
+}
+
+test "How to play explains Tracks, traffic and Fresh line, and lists their keys" {
+  tab = open_alley()
+  tab.click("How to play")
+  expect tab.texts(css(".help b"))[2..] == ["Tracks", "Traffic", "Fresh line"]
+  for label in ["Show or hide tracks", "Fresh line"] { expect tab.has_text(css(".help dl"), label) }
 }
 
 test "the notice of a lost game is an alert that's in view, and covers or moves no control" {

@@ -176,7 +176,10 @@ pub fn paint_approach(pen: CanvasRenderingContext2D, camera: Camera) {
   pen.fill_style = "#b9b3cc"
   pen.font = "600 12px system-ui, sans-serif"
   pen.text_align = :center
+
+  // A short canvas has little room below the line.
+  baseline = min(line.y + 19.0, camera.height - 2.0)
   for board in 5..=35 by 5 {
-    pen.fill_text("{board}", line.x + lane.x_of(F64(board)) * line.scale, line.y + 19.0)
+    pen.fill_text("{board}", line.x + lane.x_of(F64(board)) * line.scale, baseline)
   }
 }

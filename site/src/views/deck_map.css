@@ -55,7 +55,7 @@ figcaption b {
 }
 
 /* On a narrow stage the lane fills the bottom, and the room is beside the pins. */
-@container stage (aspect-ratio < 1.35) {
+@container stage (aspect-ratio < 1.35) or (width < 26rem) {
   figure {
     inset: 0.4rem auto auto 0.4rem;
     width: 25cqw;

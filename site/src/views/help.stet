@@ -19,6 +19,12 @@ pub view Help(on.close) {
         "as the game goes on. Allow for the drift, or move to boards that nobody has used."
       </p>
       <p>
+        <b>"Tracks"</b> " shows where each ball has been. " <b>"Traffic"</b> " is how many earlier "
+        "balls ran within two boards of your dots, on average over the oiled part of the lane. "
+        "With all ten pins up, " <b>"Fresh line"</b> " keeps your speed and spin, and moves you to "
+        "the line to the pocket that has the least traffic."
+      </p>
+      <p>
         "Your hand never slips: the ball leaves just as you set it. Drag the ball to choose a board, "
         "and drag down the lane to aim, or use the sliders or these keys."
       </p>

@@ -32,7 +32,7 @@ canvas.aimable {
 
 /* It lies over the boards' numbers, so that it's in view on a phone and moves no control. */
 .no-line {
-  inset: auto 0.2rem 0.2rem;
+  inset: auto 0.2rem 0;
   display: grid;
   justify-items: center;
   color: var(--gold);

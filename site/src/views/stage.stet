@@ -76,7 +76,9 @@ pub view Stage() {
       if session.can_bowl { <p>{words.traffic(session.line_traffic)}</p> }
     </div>
     <div class="no-line" role="status">
-      if session.has_no_fresh_line { <p>"No board reaches the pocket with this speed and spin."</p> }
+      if session.has_no_fresh_line {
+        <p>"No board reaches the pocket with this speed and spin."</p>
+      }
     </div>
     <div class="callout" role="status">
       if session.playing is some(shown) { <Callout number={shown.number}/> }
