@@ -40,7 +40,8 @@ var is_skipping = false
 var strike_line = last_strike_line(@game)
 var spare_line = shot.straight_ball
 
-// Whether Fresh line found no board, and the player has neither changed their line nor bowled since.
+// Whether Fresh line found no board, and the player has neither changed their line nor bowled
+// since.
 pub var has_no_fresh_line = false
 
 pub live is_spare = 0 < @game.side(:you).standing.size < 10
@@ -65,7 +66,11 @@ live spin = @line.spin
 live candidates = fresh_line.candidates(@speed, @spin, @pattern, @tracks)
 
 // What Fresh line would set now.
-pub live suggestion = if @can_bowl_at_ten { fresh_line.least_used(@candidates, @line.board) } else { none }
+pub live suggestion = if @can_bowl_at_ten {
+  fresh_line.least_used(@candidates, @line.board)
+} else {
+  none
+}
 
 fn new_game(oiled: Pattern) -> Game { Game(oiled, u32(Random.below(1 << 32))) }
 

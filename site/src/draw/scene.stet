@@ -33,13 +33,19 @@ pub fn Scene.paint(self, surface: Surface, zoom: F64, tracks: [Track]) {
 
   // A track is faint, so that boards that several balls have used show darker.
   pen.global_alpha = 0.55
-  for it in tracks { paint_line(pen, camera, it.places, colors.of(it.bowler, 42), width: 2.0) }
+  for it in tracks {
+    paint_line(pen, camera, it.places, colors.of(it.bowler, 42), width: 2.0)
+  }
+
   pen.global_alpha = 1
 
   paint_line(pen, camera, @trail, @trail_color)
 
   // A pale rim sets each dot off from the tracks beneath it.
-  if not tracks.is_empty() { paint_line(pen, camera, @guide, "#fffdf6", width: 7.5, is_dotted: true) }
+  if not tracks.is_empty() {
+    paint_line(pen, camera, @guide, "#fffdf6", width: 7.5, is_dotted: true)
+  }
+
   paint_line(pen, camera, @guide, "#22305c", is_dotted: true)
   pen.global_alpha = 0.16
   @paint_pieces(pen, camera, mirror: -1.0)
