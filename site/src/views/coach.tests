@@ -93,3 +93,16 @@ test "the coach names no line if no board will do, while a ball rolls, or at a s
   tab.reload()
   expect tab.has_text(css(".controls h2"), "Pick up the") and coach(tab)[3..] == [worn_out]
 }
+
+test "the coach also names the fresh line when the player's can't be aimed far enough" {
+  near_gutter = trials.aimed_at(17.7, Pattern.house.tip.nudged(board: -10), :house)
+  whole = trials.played(:house, near_gutter, 1)
+  shots = whole.deliveries.map(it => it.shot)
+  next_rack = whole.deliveries.find_where(it => it.frame == 3) else panic("no such frame")
+  tab = open_saved(game_after(:house, 1, shots[..next_rack]), :rex)
+  said = coach(tab)
+  expect said[3..] == [
+    "This line can't be aimed far enough right to allow for the drift. Move to boards that no ball has used.",
+    named_by_pressing(tab),
+  ]
+}
