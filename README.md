@@ -7,6 +7,10 @@ Ten frames of bowling against a computer rival, on a lane whose invisible oil is
 
 It's written in Stet, whose pages are experimental. It needs Node 22.15 or later to build and Chromium to test, and has been tried only in Chromium.
 
+## Open questions
+
+- Should the coach's button offer 6 or more boards? Its ticket gives no upper limit, but the coach must never say to aim that far, since such balls seldom strike. That rule is kept, so there's no button when the coach's panel calls the line worn out.
+
 ## How to play
 
 Choose a board, an angle, a speed and a spin, and press **Bowl**. Use the sliders, or drag the ball and then drag down the lane to aim. **How to play** lists the keys.
@@ -16,6 +20,17 @@ The more spin a ball has for its speed, the harder it drives through the pins, a
 The dotted line shows where your shot would go on *fresh* oil, so the gap between it and your ball is your only clue to what has changed. After the game, each frame has an oil map. It shows where each ball went, where it would have gone, whose balls dried its track, and how much of its drift came from drying and how much from smears.
 
 **New game** offers three rivals and three patterns of oil.
+
+### Taking the coach's aim
+
+Whenever you can bowl at all ten pins, the coach may put a button on the lane, such as **Coach: aim 4 boards right**. The C key presses it too. It goes back to the board, speed and spin of your last ball at ten pins, and sets the angle whose dots end nearest that many boards from the pocket. It doesn't bowl.
+
+The figure is that ball's drift, to a tenth of a board, plus 0.8 boards in the direction that it hooks. That's rounded to whole boards, with a half going up, and you aim that far the other way. There's no button, and C does nothing:
+
+- before your first ball, or while a spare is up
+- if the sum is under 1.2 boards either way, or rounds to 6 or more
+- if that ball had under 15 rpm for each mph
+- if no angle takes the dots within half a board of there
 
 ### Finding boards that no ball has used
 
@@ -86,9 +101,11 @@ The tests hold the last column to a third of the games, and the games won on Hou
 - A ball meets the pins as if it weighed from 7 pounds, with no spin, up to 20, by its spin for its speed. It always rolls on to the pit.
 - The coach says where to aim only if your ball has at least 15 rpm for each mph, and Vera won't borrow a weaker hook than that.
 - The coach allows for the next ball drifting a little more. If that comes to 6 or more whole boards, either way, it names no figure, and says that the line is worn out and to move. Under 6, it also says to move if no angle would take the dots there.
+- The coach's half board rounds up in size, so 2.5 boards is 3 to either side. A first ball that fells nothing counts as your last ball at ten pins, so the button goes by it for the second.
+- The boards' numbers are fixed under the foul line, and leave the picture with it as the camera follows a ball.
 - Traffic compares whole boards: the one that each ball was on at each foot, which is also the track along which it moves the oil.
 - A ball has a track and counts as traffic as soon as it's on the card, so one that was rolling counts after a reload, as if you'd skipped it.
-- Fresh line tries the angles that the slider can set, which are 0.02° apart. The dots end level with the head pin, and the pocket is board 17.7, or 22.3 for spin to the right.
+- Fresh line and the coach's button try the angles that the slider can set, which are 0.02° apart. The dots end level with the head pin, and the pocket is board 17.7, or 22.3 for spin to the right.
 - "No board reaches the pocket" goes once your line changes, even if you change it back, or when you bowl, start a new game or catch up with another tab. A key or a touch that leaves the line as it was doesn't end it.
 - A ball is wiped between rolls, so the oil that it carries off never comes back. A square can gain oil from a smear, but the lane as a whole can't.
 - Boards are counted from the right, as bowlers count them. Drift is measured level with the head pin, where a ball in the gutter counts as being at the lane's edge.
