@@ -176,10 +176,31 @@ pub fn paint_approach(pen: CanvasRenderingContext2D, camera: Camera) {
   pen.fill_style = "#b9b3cc"
   pen.font = "600 12px system-ui, sans-serif"
   pen.text_align = :center
-
-  // A short canvas has little room below the line.
-  baseline = min(line.y + 19.0, camera.height - 2.0)
   for board in 5..=35 by 5 {
-    pen.fill_text("{board}", line.x + lane.x_of(F64(board)) * line.scale, baseline)
+    place = number_place(camera, board)
+    pen.fill_text("{board}", place.x, place.y)
+  }
+}
+
+// The middle of the baseline of a board's number, which keeps its distance under the foul line.
+fn number_place(camera: Camera, board: Int) -> Point {
+  // A short canvas has little room below the line while the player aims.
+  room = camera.height - Camera(camera.width, camera.height, 0.0).see(Vector {}).y
+  foot = camera.see(Vector { x: lane.x_of(F64(board)) })
+  Point { ..foot, y: foot.y + min(19.0, room - 2.0) }
+}
+
+test "a number is in view while aiming, and stays just under its own board as the camera moves" {
+  (width, height) = (each(220.0, 304.0, 917.0), each(192.0, 224.0, 272.0, 612.0))
+  for board in 5..=35 by 5 {
+    expect number_place(Camera(width, height, 0.0), board).y < height
+    for percent in 0..=100 {
+      camera = Camera(width, height, F64(percent) / 100.0)
+      (place, line) = (number_place(camera, board), camera.see(Vector {}))
+
+      // The digits are 9 pixels tall, and the foul line is 2.
+      expect 11.0 < place.y - line.y < 20.0
+      expect lane.nearest_board(camera.place_at(place.x, line.y).x) == board
+    }
   }
 }

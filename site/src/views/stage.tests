@@ -180,3 +180,46 @@ test "the dots are dark with pale rims where a whole game's tracks are thickest"
 
   expect colors.any(it => max(it.r, it.g) < 70) and colors.any(it => min(it.r, it.b) > 220)
 }
+
+// Whether the pale lilac of a board's number is near a pixel. The wood has more red than blue, and
+// the ball's trail more green than red.
+fn has_ink_near(tab: BrowserTab, x: F64, y: F64) -> Bool {
+  List
+    .filled_by(13, step => tab.color_at(css("#lane"), x + F64(step - 6), y))
+    .any(color => color.b > color.r > color.g > 110)
+}
+
+// The boards whose numbers show under the foul line, for a camera that's back there.
+fn numbers_under_foul_line(tab: BrowserTab) -> List<Int> {
+  box = tab.bounding_box(css("#lane"))
+  camera = Camera(box.width, box.height, 0.0)
+  List.filled_by(7, at => 5 * at + 5).filter(board => {
+    foot = camera.see(Vector { x: lane.x_of(F64(board)) })
+    has_ink_near(tab, foot.x, foot.y + 12.0)
+  })
+}
+
+const all_numbers: List<Int> = [5, 10, 15, 20, 25, 30, 35]
+
+test "the boards' numbers show under the foul line on a short phone" {
+  set_time_limit(120s)
+  (width, height) = each((375, 667), (320, 568))
+  tab = open_kept(11)
+  tab.resize(width, height)
+  wait(300ms)
+  expect numbers_under_foul_line(tab) == all_numbers
+}
+
+test "the boards' numbers leave as the camera follows a ball, and come back for the next" {
+  set_time_limit(120s)
+  tab = open_kept(11)
+  box = tab.bounding_box(css("#lane"))
+  tab.click("Bowl")
+  wait(3s)
+  expect tab.is_visible("Your ball") and not tab.is_visible(css(".callout p"))
+  for x in 7..910 by 13 { expect not has_ink_near(tab, F64(x), box.height - 6.0) }
+  expect numbers_under_foul_line(tab) == []
+  expect becomes_true(10s, () => tab.is_enabled("Bowl"))
+  wait(300ms)
+  expect numbers_under_foul_line(tab) == all_numbers
+}
