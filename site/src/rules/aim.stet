@@ -38,12 +38,12 @@ pub fn at_pocket(shot: Shot, oil: Oil) -> Shot? {
   // Where the oil thins toward the gutter, a wider angle can hook back farther, so the search by
   // halves may stop a few steps from the nearest. This goes on each way until the shot misses.
   found = try at_board(shot.pocket(), shot, oil)
-  var best = found, least = try pocket_miss(found, oil)
+  var best = found, least = try near_miss(found, shot.pocket(), oil)
   for step in [-angle_step, angle_step] {
     var tried = found
     while Angle.of(tried.angle + step) is some(angle) {
       tried.angle = angle
-      missed_by = pocket_miss(tried, oil) else break
+      missed_by = near_miss(tried, shot.pocket(), oil) else break
       if missed_by < least { (best, least) = (tried, missed_by) }
     }
   }
@@ -51,9 +51,41 @@ pub fn at_pocket(shot: Shot, oil: Oil) -> Shot? {
   best
 }
 
-// How many boards from its pocket a shot ends, if that's half a board or less.
-fn pocket_miss(shot: Shot, oil: Oil) -> F64? {
-  missed_by = ((try Run.of(shot, oil).entry_board()) - shot.pocket()).abs()
+// The same shot, at the angle that ends nearest a board. It's none if every angle misses by more
+// than half a board. It tries them all, since a search by halves can go astray near the gutter.
+pub fn nearest_to(board: F64, shot: Shot, oil: Oil) -> Shot? {
+  claim if result is some(aimed) {
+    aimed == Shot { ..shot, angle: aimed.angle } and aimed.angle % 2 == 0
+  }
+
+  claim if result is some(aimed) { ends_within(0.5, board, aimed, oil) }
+
+  // If any angle on the slider comes within half a board, the result comes at least as near.
+  claim every step in -200..=200 {
+    if Run.of(Shot { ..shot, angle: 2 * step }, oil).entry_board() is some(reached)
+        and (reached - board).abs() <= 0.5 {
+      result is some(aimed) and ends_within((reached - board).abs(), board, aimed, oil)
+    }
+  }
+
+  var best: (Shot, F64)? = none
+  for steps in -widest_angle / angle_step..=widest_angle / angle_step {
+    tried = turned(shot, steps)
+    missed_by = near_miss(tried, board, oil) else continue
+    if best is some((_, least)) and least <= missed_by { continue }
+    best = (tried, missed_by)
+  }
+
+  (try best).0
+}
+
+pub spec fn ends_within(boards: F64, target: F64, shot: Shot, oil: Oil) -> Bool {
+  Run.of(shot, oil).entry_board() is some(reached) and (reached - target).abs() <= boards
+}
+
+// How many boards from this one a shot ends, if that's half a board or less.
+fn near_miss(shot: Shot, board: F64, oil: Oil) -> F64? {
+  missed_by = ((try Run.of(shot, oil).entry_board()) - board).abs()
   if missed_by <= 0.5 { missed_by } else { none }
 }
 

@@ -40,3 +40,16 @@ test "no angle on the slider ends nearer the pocket" (pattern: Pattern, line: Sh
   fresh = pattern.fresh()
   expect at_pocket(line, fresh) == trials.best_of_every_angle(line, fresh)
 }
+
+test "the angle nearest any board is found, even far from where the search by halves stops" {
+  (board, speed, spin, target, by_halves, nearest) =
+    each((6, 22, -475, 21.7, 74, 90), (7, 22, -500, 20.7, 110, 98))
+
+  (hook, fresh) = (Shot { board, angle: 0, speed, spin }, Pattern.house.fresh())
+  expect at_board(target, hook, fresh)?.angle == by_halves
+  expect nearest_to(target, hook, fresh) == Shot { ..hook, angle: nearest }
+}
+
+test "no angle is nearest to a board that's out of reach" {
+  expect nearest_to(each(-1.0, 3.0, 41.0), Pattern.house.tip, Pattern.house.fresh()) is none
+}
