@@ -1,5 +1,6 @@
 // How shots and their results are put into words.
 import ./aim
+import ./coaching
 import ./drift { Drift }
 import ./fresh_line { Line }
 import ./game { Delivery }
@@ -123,12 +124,6 @@ pub fn final_score(yours: Int, rivals: Int, rival: Str) -> Text {
   if yours > rivals { "You win, {yours} to {rivals}" } else { "{rival} wins, {rivals} to {yours}" }
 }
 
-// As a line dries, its next ball typically hooks this many tenths of a board more than its last.
-const drift_to_come = 8
-
-// A ball that's aimed this many boards off crosses fresher oil, so it doesn't hook back.
-const worn_out_allowance = 6
-
 const worn_out =
   "This line is worn out. Move to boards that no ball has used, and aim the dots at the pocket."
 
@@ -163,21 +158,16 @@ pub fn advice(drift: Drift, bowled: Shot, fresh: Oil) -> Text {
     return "The pins knock aside a ball with so little spin for its speed. A stronger hook strikes more often."
   }
 
-  expected = drift.tenths() + if bowled.spin < 0 { drift_to_come } else { -drift_to_come }
-  if expected.abs() < 12 {
+  allowance = coaching.allowance(drift.tenths(), bowled.spin)
+  if allowance == 0 {
     return "The pocket for this hook is near board {bowled.pocket().to_fixed(1)}."
   }
 
-  allowance = whole_boards(-expected)
-  if allowance.abs() >= worn_out_allowance { return worn_out }
+  if allowance.abs() >= coaching.worn_out_allowance { return worn_out }
   way = side(allowance > 0)
   if aim.at_board(bowled.pocket() + F64(allowance), bowled, fresh) is none {
     return "{out_of_reach} {way} to allow for the drift. Move to boards that no ball has used."
   }
 
   "For a strike, aim the dots about {allowance.abs().with_noun("board", "boards")} {way} of the pocket, since the lane is still drying. Or move to boards that no ball has used."
-}
-
-fn whole_boards(tenths: Int) -> Int {
-  (tenths + if tenths < 0 { -5 } else { 5 }) / 10
 }

@@ -4,7 +4,6 @@ import ./pattern { Pattern }
 import ./rival { Rival }
 import ./trials
 
-expect whole_boards(-25) == -3 and whole_boards(14) == 1
 expect boards(23) == "2.3 boards left" and boards(-5) == "0.5 boards right"
 expect angle(-105) == "1.05° left" and angle(2) == "0.02° right" and angle(0) == "Straight"
 expect spin(-325) == "325 rpm left" and spin(25) == "25 rpm right" and spin(0) == "None"
