@@ -83,6 +83,9 @@ h1 em {
   contain: size;
 }
 
+/* It's wider than the other dialog, so that a laptop shows all of it. */
+dialog:has(.help) { width: 36rem }
+
 @media (max-width: 760px) {
   .alley {
     gap: 0.5rem;

@@ -156,11 +156,13 @@ test "a phone has the lane, the three buttons and the traffic in view, and they 
   expect tab.bounding_box("Bowl") == buttons[2]
 }
 
-test "How to play explains Tracks, traffic and Fresh line, and lists their keys" {
+test "How to play explains the coach's button, Tracks, traffic and Fresh line, and lists their keys" {
   tab = open_alley()
   tab.click("How to play")
-  expect tab.texts(css(".help b"))[2..] == ["Tracks", "Traffic", "Fresh line"]
-  for label in ["Show or hide tracks", "Fresh line"] { expect tab.has_text(css(".help dl"), label) }
+  expect tab.texts(css(".help b"))[2..] == ["Coach", "Tracks", "Traffic", "Fresh line"]
+  for label in ["Coach's aim", "Show or hide tracks", "Fresh line"] {
+    expect tab.has_text(css(".help dl"), label)
+  }
 }
 
 test "the notice of a lost game is an alert that's in view, and covers or moves no control" {

@@ -5,7 +5,16 @@ import ./memory
 import ./rules/shot { angle_step, spin_step }
 import ./session
 
-pub type Move = board(Int) | angle(Int) | speed(Int) | spin(Int) | tracks | fresh_line | bowl | skip
+pub type Move =
+  | board(Int)
+  | angle(Int)
+  | speed(Int)
+  | spin(Int)
+  | tracks
+  | fresh_line
+  | coach
+  | bowl
+  | skip
 
 pub const commands: List<Command<Move>> = [
   Command { id: :board(1), label: "Move left", keys: "left" },
@@ -18,6 +27,7 @@ pub const commands: List<Command<Move>> = [
   Command { id: :spin(spin_step), label: "Spin right", keys: "e" },
   Command { id: :tracks, label: "Show or hide tracks", keys: "t" },
   Command { id: :fresh_line, label: "Fresh line", keys: "f" },
+  Command { id: :coach, label: "Coach's aim", keys: "c" },
   Command { id: :bowl, label: "Bowl", keys: "space" },
   Command { id: :skip, label: "Skip ahead", keys: "escape" },
 ]
@@ -33,6 +43,7 @@ pub fn press(event: KeyEvent) {
     :spin(amount) => session.set_line(session.line.nudged(spin: amount))
     :tracks => if not event.repeat { memory.set_shows_tracks(not memory.shows_tracks) }
     :fresh_line => session.take_fresh_line()
+    :coach => session.take_offer()
     :bowl => if not event.repeat { session.bowl() }
     :skip => session.skip()
   }

@@ -3,6 +3,7 @@ import ./memory
 import ./playback { Playback, Stretch }
 import ./rules/aim
 import ./rules/ball { Run }
+import ./rules/coaching
 import ./rules/fresh_line
 import ./rules/game { Bowler, Game }
 import ./rules/pattern { Pattern }
@@ -72,6 +73,9 @@ pub live suggestion = if @can_bowl_at_ten {
   none
 }
 
+// What the coach's button would set. It tries every angle, so it follows the game and not the line.
+pub live offer = if @can_bowl_at_ten { coaching.offer_in(@game) } else { none }
+
 fn new_game(oiled: Pattern) -> Game { Game(oiled, u32(Random.below(1 << 32))) }
 
 fn last_strike_line(resumed: Game) -> Shot {
@@ -133,6 +137,10 @@ pub fn set_line(shot: Shot) {
 pub fn take_fresh_line() {
   if not @can_bowl_at_ten { return }
   if @suggestion is some(found) { set_line(found.shot) } else { @has_no_fresh_line = true }
+}
+
+pub fn take_offer() {
+  if @offer is some(offer) { set_line(offer.shot) }
 }
 
 // Turns the line so that its guide passes through a place.

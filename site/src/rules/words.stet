@@ -1,6 +1,6 @@
 // How shots and their results are put into words.
 import ./aim
-import ./coaching
+import ./coaching { Offer }
 import ./drift { Drift }
 import ./fresh_line { Line }
 import ./game { Delivery }
@@ -135,6 +135,17 @@ pub fn calls_for_a_move(said: Str) -> Bool { said == worn_out or said.starts_wit
 pub fn suggestion(line: Line) -> Text {
   aimed = angle(line.shot.angle).lower_ascii()
   "Fresh line is board {line.shot.board}, {aimed}, with traffic {decimal(line.traffic)}."
+}
+
+pub fn coach_button(offer: Offer) -> Text {
+  // It names the boards that its shot is aimed by, and never 6 or more.
+  spec way = if offer.boards > 0 { "left" } else { "right" }
+  claim any count in 1..6 {
+    count == offer.boards.abs()
+      and result == if count == 1 { "Coach: aim 1 board {way}" } else { "Coach: aim {count} boards {way}" }
+  }
+
+  "Coach: aim {offer.boards.abs().with_noun("board", "boards")} {side(offer.boards > 0)}"
 }
 
 // What to try with the next strike ball. The dots show its line on `fresh` oil.

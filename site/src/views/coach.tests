@@ -1,7 +1,7 @@
-import test_tabs { BrowserTab, css }
+import test_tabs { BrowserTab, becomes_true, css, role, wait }
 import /site/src/helpers {
-  bowl, bowl_gutter_ball, game_after, open_alley, open_kept, open_saved, readings, set_shot,
-  shown_traffic,
+  bowl, bowl_gutter_ball, game_after, kept_game, open_alley, open_kept, open_saved, readings,
+  set_shot, shown_traffic, storage_key,
 }
 import /site/src/rules/pattern { Pattern }
 import /site/src/rules/trials
@@ -105,4 +105,113 @@ test "the coach also names the fresh line when the player's can't be aimed far e
     "This line can't be aimed far enough right to allow for the drift. Move to boards that no ball has used.",
     named_by_pressing(tab),
   ]
+}
+
+fn button(tab: BrowserTab) -> Text { tab.texts(css(".offer")).join("") }
+
+fn line_of(tab: BrowserTab) -> Text { readings(tab).join(", ") }
+
+fn expect_no_button(tab: BrowserTab) {
+  set_shot(tab, 30, 0, 20, 0)
+  tab.press("c")
+  expect button(tab) == "" and line_of(tab) == "30, Straight, 20 mph, None"
+}
+
+test "there's no button on a first visit, for a small drift or at a spare" {
+  expect_no_button(open_alley())
+  for balls in [4, 5, 8] {
+    expect_no_button(open_saved(kept_game(balls), :vera, browser: "after {balls}"))
+  }
+}
+
+test "there's no button once the coach calls the line worn out" {
+  tab = open_kept(18)
+  expect coach(tab)[3] == worn_out
+  expect_no_button(tab)
+}
+
+test "the button aims the dots where it says, and changes neither the card nor the save" {
+  tab = open_kept(7)
+  (card, stored) = (tab.texts(css(".scoreboard td")), tab.stored(:local, storage_key))
+  said = coach(tab)
+  expect said[1] == "Drifted 1.1 boards left"
+  tab.click(role(:button, "Coach: aim 2 boards right"))
+  expect line_of(tab) == "17, 2.54° right, 17 mph, 325 rpm left"
+  expect tab.texts(css("figcaption b")) == ["board 15.6"]
+  wait(10s)
+  expect tab.is_enabled("Bowl") and coach(tab) == said
+  expect tab.texts(css(".scoreboard td")) == card and tab.stored(:local, storage_key) == stored
+}
+
+test "C goes back to the last ball's line, and a second press changes nothing" {
+  tab = open_kept(11)
+  set_shot(tab, 30, 0, 20, 0)
+  for _ in 0..2 {
+    expect button(tab) == "Coach: aim 4 boards right"
+    tab.press("c")
+    expect line_of(tab) == "17, 2.72° right, 17 mph, 325 rpm left"
+  }
+}
+
+test "the button outlasts a reload, and is gone while a ball rolls and in a new game" {
+  tab = open_kept(11)
+  tab.reload()
+  expect button(tab) == "Coach: aim 4 boards right"
+  for label in each(["Bowl"], ["New game", "Oil the lane"]) { tab.click(label) }
+  line = line_of(tab)
+  tab.press("c")
+  expect button(tab) == "" and line_of(tab) == line
+}
+
+test "a hook to the right whose sum is just 1.2 is aimed 1 board left" {
+  tab = open_kept(18)
+  set_shot(tab, 20, -258, 17, 325)
+  bowl(tab)
+  expect coach(tab)[0] == "Frame 7: Strike"
+  tab.click("Coach: aim 1 board left")
+  expect line_of(tab) == "20, 2.66° left, 17 mph, 325 rpm right"
+}
+
+// The kept game, after one more frame that begins with a hook from board 17 at 17 mph.
+fn open_after_hook(balls: Size, angle: Int, spin: Int) -> BrowserTab {
+  tab = open_kept(balls)
+  set_shot(tab, 17, angle, 17, spin)
+  bowl(tab)
+  expect tab.has_text(css(".controls h2"), "Pick up the") and button(tab) == ""
+  bowl(tab)
+  expect tab.is_enabled("Fresh line")
+  tab
+}
+
+test "there's no button after a weak hook, or if no angle takes the dots there" {
+  (balls, angle, spin, drifted) = each((11, 180, -250, "2.1"), (7, 252, -350, "3.9"))
+  tab = open_after_hook(balls, angle, spin)
+  expect coach(tab)[1] == "Drifted {drifted} boards left"
+  expect_no_button(tab)
+}
+
+test "the button goes by the last ball at ten pins, and not by the spare that followed" {
+  tab = open_after_hook(11, 200, -275)
+  expect coach(tab)[1] == "Drifted 3.0 boards left"
+  tab.click("Coach: aim 4 boards right")
+  expect line_of(tab) == "17, 2.34° right, 17 mph, 275 rpm left"
+}
+
+test "the button is there for a second ball if all ten pins stand" {
+  tab = open_kept(11)
+  tab.type("Angle", "60")
+  bowl(tab)
+  expect coach(tab)[..2] == ["Frame 5: Miss", "Drifted 0.8 boards left"]
+  tab.click("Coach: aim 2 boards right")
+  expect line_of(tab) == "17, 2.54° right, 17 mph, 325 rpm left"
+}
+
+test "the button follows a frame that's bowled in another tab" {
+  (tab, other) = (open_kept(7), open_alley())
+  expect button(tab) == "Coach: aim 2 boards right"
+  other.press("c")
+  for _ in 0..2 { bowl(other) }
+  expect becomes_true(2s, () => coach(tab)[1] == "Drifted 3.3 boards left")
+  tab.click("Coach: aim 4 boards right")
+  expect line_of(tab) == "17, 2.72° right, 17 mph, 325 rpm left"
 }

@@ -19,6 +19,11 @@ pub view Help(on.close) {
         "as the game goes on. Allow for the drift, or move to boards that nobody has used."
       </p>
       <p>
+        "Once your hook drifts, a " <b>"Coach"</b> " button on the lane may say how far from the "
+        "pocket to aim. It goes back to the board, speed and spin of your last ball at ten pins, "
+        "and aims the dots there."
+      </p>
+      <p>
         <b>"Tracks"</b> " shows where each ball has been. " <b>"Traffic"</b> " is how many earlier "
         "balls ran within two boards of your dots, on average over the oiled part of the lane. "
         "With all ten pins up, " <b>"Fresh line"</b> " keeps your speed and spin, and moves you to "

@@ -18,17 +18,41 @@ canvas.aimable {
   touch-action: none;
 }
 
-.traffic, .no-line {
+.corner, .no-line {
   position: absolute;
   pointer-events: none;
 }
 
-.traffic {
+.corner {
   inset: 0.4rem 0.4rem auto auto;
+  display: grid;
+  justify-items: end;
+  gap: 0.25rem;
+}
+
+.traffic {
   font-size: clamp(0.85rem, 3cqh, 1.05rem);
   font-variant-numeric: tabular-nums;
   font-weight: 700;
 }
+
+/* At this width it stays beside the pins, and clear even of dots that run down the gutter. */
+.offer {
+  max-width: calc(26cqw - 0.4rem);
+  height: auto;
+  min-height: 2.75rem;
+  padding: 0.2em 0.4em;
+  border: 1px solid var(--gold);
+  background: rgb(11 12 28 / 0.9);
+  color: var(--gold);
+  font-size: clamp(0.7rem, 3.4cqw, 1rem);
+  font-weight: 700;
+  line-height: 1.15;
+  white-space: normal;
+  pointer-events: auto;
+}
+
+.offer:hover { background: var(--muted) }
 
 /* It lies over the boards' numbers, so that it's in view on a phone and moves no control. */
 .no-line {

@@ -72,8 +72,13 @@ pub view Stage() {
       on.pointercancel={dragging.end(edit @drag, event, is_canceled: true)}
     ></canvas>
     if session.can_bowl { <DeckMap/> }
-    <div class="traffic" role="status">
-      if session.can_bowl { <p>{words.traffic(session.line_traffic)}</p> }
+    <div class="corner">
+      <div class="traffic" role="status">
+        if session.can_bowl { <p>{words.traffic(session.line_traffic)}</p> }
+      </div>
+      if session.offer is some(offer) {
+        <button class="offer" on.click={session.take_offer()}>{words.coach_button(offer)}</button>
+      }
     </div>
     <div class="no-line" role="status">
       if session.has_no_fresh_line {
