@@ -1,11 +1,8 @@
-import json
-import test_tabs { BrowserTab, becomes_true, css, open_blank_tab, role, wait }
+import test_tabs { BrowserTab, becomes_true, css, role, wait }
 import ./helpers {
-  are_tracks_on, bowl, game_after, kept_game, lost_game_notice, open_alley, open_saved, open_stored,
-  readings, set_shot, storage_key,
+  are_tracks_on, bowl, game_after, lost_game_notice, open_alley, open_kept_on_touch_screen,
+  open_saved, open_stored, readings, set_shot,
 }
-import ./memory { Memory }
-import ./rules/saved { SavedGame }
 import ./rules/shot
 
 with test_tabs
@@ -129,12 +126,7 @@ test "the whole lane and the Bowl button are in view on a screen of any shape" {
 test "a phone has the lane, the three buttons and the traffic in view, and they work by touch" {
   set_time_limit(120s)
   (width, height) = each((390, 800), (375, 667), (340, 700), (320, 568), (844, 390), (667, 375))
-  tab = open_blank_tab()
-  tab.add_touch_screen()
-  tab.store(:local, storage_key, json.encode(Memory { game: SavedGame.of(kept_game(18), :vera) }))
-  tab.visit("/")
-  tab.set_frame_rate(4)
-  tab.resize(width, height)
+  tab = open_kept_on_touch_screen(18, width, height)
   expect not tab.overflows_horizontally(css("html"))
   expect not tab.overflows_horizontally(css(".controls"))
   buttons = ["Tracks", "Fresh line", "Bowl"].map(button => tab.bounding_box(button))

@@ -1,10 +1,10 @@
-import test_tabs { BrowserTab, TestColor, becomes_true, css, wait }
+import test_tabs { BoundingBox, BrowserTab, TestColor, becomes_true, css, role, wait }
 import /site/src/draw/camera { Camera }
 import /site/src/helpers {
-  are_tracks_on, bowl, game_after, kept_game, open_alley, open_kept, open_saved, set_shot,
-  shown_traffic,
+  are_tracks_on, bowl, game_after, kept_game, open_alley, open_kept, open_kept_on_touch_screen,
+  readings, open_saved, set_shot, shown_traffic,
 }
-import /site/src/rules/ball { Run }
+import /site/src/rules/ball { Run, radius }
 import /site/src/rules/lane
 import /site/src/rules/pin
 import /site/src/rules/shot { Shot }
@@ -222,4 +222,45 @@ test "the boards' numbers leave as the camera follows a ball, and come back for 
   expect becomes_true(10s, () => tab.is_enabled("Bowl"))
   wait(300ms)
   expect numbers_under_foul_line(tab) == all_numbers
+}
+
+// A square on the page that reaches this many inches each way from a place that's `z` inches up.
+fn box_around(stage: BoundingBox, place: Vector, z: F64, inches: F64) -> BoundingBox {
+  point = Camera(stage.width, stage.height, 0.0).see(place, z: z)
+  reach = inches * point.scale
+  (x, y) = (stage.x + point.x - reach, stage.y + point.y - reach)
+  BoundingBox { x, y, width: 2.0 * reach, height: 2.0 * reach }
+}
+
+// The pins, the ball on any board, and any place that the dots can be, out to the gutters' middles.
+fn aimed_by(stage: BoundingBox) -> List<BoundingBox> {
+  var boxes = pin.all.map(number => box_around(stage, pin.spot(number), 7.5, 7.5))
+  for x in -25..=25 {
+    boxes.push(box_around(stage, Vector { x: F64(x) }, radius, radius))
+    for y in 0..=720 by 10 {
+      boxes.push(box_around(stage, Vector { x: F64(x), y: F64(y) }, 0.0, 1.5))
+    }
+  }
+
+  boxes
+}
+
+test "the coach's button is in view, covers nothing that the player aims by, and works by touch" {
+  set_time_limit(120s)
+  (width, height) =
+    each((375, 667), (320, 568), (390, 800), (568, 320), (844, 390), (820, 1180), (1280, 800))
+
+  tab = open_kept_on_touch_screen(11, width, height)
+  target = role(:button, "Coach: aim 4 boards right")
+  (button, stage) = (tab.bounding_box(target), tab.bounding_box(css("#lane")))
+  expect button.width >= 44.0 and button.height >= 44.0 and not tab.overflows_horizontally(target)
+  expect stage.x <= button.x and button.x + button.width <= min(stage.x + stage.width, F64(width))
+  expect 0.0 <= stage.y <= button.y and button.y + button.height <= F64(height)
+  for box in aimed_by(stage) + tab.bounding_boxes(css(".stage figure, .traffic p")) {
+    expect not button.overlaps(box)
+  }
+
+  tab.tap(target)
+  expect readings(tab) == ["17", "2.72° right", "17 mph", "325 rpm left"]
+  expect tab.is_visible(target) and tab.is_enabled("Bowl")
 }
