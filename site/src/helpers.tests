@@ -56,7 +56,10 @@ pub fn open_kept(balls: Size) -> BrowserTab { open_saved(kept_game(balls), :vera
 pub fn open_kept_on_touch_screen(balls: Size, width: Int, height: Int) -> BrowserTab {
   tab = open_blank_tab()
   tab.add_touch_screen()
-  tab.store(:local, storage_key, json.encode(Memory { game: SavedGame.of(kept_game(balls), :vera) }))
+  tab.store(:local, storage_key, json.encode(Memory {
+    game: SavedGame.of(kept_game(balls), :vera),
+  }))
+
   tab.visit("/")
   tab.set_frame_rate(4)
   tab.resize(width, height)

@@ -140,6 +140,10 @@ pub fn take_fresh_line() {
 }
 
 pub fn take_offer() {
+  // The button never changes a game, on the page or in storage.
+  claim identical(@game, old @game)
+  claim memory.keep_game never called and take_turns never called
+
   if @offer is some(offer) { set_line(offer.shot) }
 }
 

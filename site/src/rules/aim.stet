@@ -70,6 +70,13 @@ pub fn nearest_to(board: F64, shot: Shot, oil: Oil) -> Shot? {
 
   var best: (Shot, F64)? = none
   for steps in -widest_angle / angle_step..=widest_angle / angle_step {
+    invariant if best is some((aimed, least)) { near_miss(aimed, board, oil) == least }
+    invariant every step in -200..steps {
+      if near_miss(turned(shot, step), board, oil) is some(other) {
+        best is some((_, least)) and least <= other
+      }
+    }
+
     tried = turned(shot, steps)
     missed_by = near_miss(tried, board, oil) else continue
     if best is some((_, least)) and least <= missed_by { continue }

@@ -32,7 +32,7 @@ pub fn Shot.pocket(self) -> F64 {
 pub fn Shot.bite(self) -> F64 { F64(@spin.abs()) / F64(@speed) }
 
 // Whether it has the bite to strike often from the pocket.
-pub fn Shot.drives(self) -> Bool { @bite() >= 15.0 }
+pub fn Shot.drives(self) -> Bool { @spin.abs() >= 15 * @speed }
 
 // The shot with each part moved by some amount, as far as its limits allow.
 pub fn Shot.nudged(self, board: Int = 0, angle: Int = 0, speed: Int = 0, spin: Int = 0) -> Shot {

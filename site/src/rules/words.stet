@@ -142,7 +142,8 @@ pub fn coach_button(offer: Offer) -> Text {
   spec way = if offer.boards > 0 { "left" } else { "right" }
   claim any count in 1..6 {
     count == offer.boards.abs()
-      and result == if count == 1 { "Coach: aim 1 board {way}" } else { "Coach: aim {count} boards {way}" }
+      and result
+        == if count == 1 { "Coach: aim 1 board {way}" } else { "Coach: aim {count} boards {way}" }
   }
 
   "Coach: aim {offer.boards.abs().with_noun("board", "boards")} {side(offer.boards > 0)}"
