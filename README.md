@@ -54,12 +54,14 @@ These three go only by fresh oil and the paths of the balls that you've seen fin
 | A reload never changes a ball | Any game that has been bowled comes back from its save as the very same game, with its shots, pins, scores and oil. Any other save comes back only with its own pattern, seed and shots, and only if each ball leaves the pins that were saved with it, which is checked each time the page opens. | The save's trip through JSON and the browser's storage, that a ball is saved before it's shown, and that no tab saves over another's ball. A kept save tests that a change to the code doesn't stop old games coming back |
 | A damaged game never costs you your best score or settings | Nothing | All of it, with drawn damage to each of the four |
 | The page says that it lost your game just when it did | Nothing | All of it |
-| The coach never says to aim 6 or more boards from the pocket | Advice that begins "For a strike" names from 1 to 5 boards. A hook that's strong enough to aim is called worn out just when it has hooked at least 4.7 boards more than on fresh oil, or 6.3 less. | Measuring the drift, which figure and side it names, that the dots can be aimed there, and that the page shows its words |
+| The coach never says to aim 6 or more boards from the pocket | Advice that begins "For a strike" names from 1 to 5 boards, and so does the button. A hook that's strong enough to aim is called worn out just when it has hooked at least 4.7 boards more than on fresh oil, or 6.3 less. | Measuring the drift, and that the page shows its words. For the panel, which figure and side it names, and that the dots can be aimed there |
+| The coach's button aims where it says | Given the drift of your last ball at ten pins, its figure and side are the rule's, and it's withheld just for a small or worn-out sum, a weak hook or a place out of reach. Its line has that ball's board, speed and spin. Its dots end within half a board of where it says, and no angle on the slider ends nearer. Pressing it doesn't bowl, change the game or save one. | Measuring the drift, and which board is the pocket. That it shows only while you can bowl at all ten pins, that a press sets its line and a second changes nothing, and that it covers nothing that you aim by |
+| A board's number is never drawn on another board | Nothing | All of it, as the camera moves on screens of several shapes |
 | Traffic is the average count of nearby balls | Given the dots and the earlier balls' tracks, it's that average to the nearest tenth, with a half rounded up, and is never more than the number of balls. Each ball of a game has one track, with its bowler and the boards that its shot crossed on the oil that it found. | That the page gives it your dots and just the balls that have finished, and the review just the earlier ones. How the figure is written, and the lines that Tracks paints |
 | Fresh line sets the least used line | No line that it could have chosen has less traffic, a tie goes to the nearest board and then the lower, and a second press changes nothing. Its line has your speed and spin, and its dots end within half a board of the pocket. It considers every board for which an angle is found, and gives up only if there's none. | Finding each board's nearest angle, which slow/angles.stet checks against all 401 for every pattern, board, speed and spin. Which board is the pocket. That the button sets that line and changes no game, and that the coach names it |
 | A winning line stops working | Nothing | All of it, as below |
 
-The proofs are about the functions in site/src/rules/, and about calls that return. That no shot makes them panic or run forever is only tested. Bowling after the game is over, or recording more pins than stand, is refused by a check at run time wherever the compiler can't rule it out. Places and friction are proved to within a billionth, for rounding.
+The proofs are about the functions in site/src/rules/, and about calls that return. The one exception is what pressing the coach's button leaves alone, which is proved in session.stet and relies on Stet's experimental model of a page. That no shot makes them panic or run forever is only tested. Bowling after the game is over, or recording more pins than stand, is refused by a check at run time wherever the compiler can't rule it out. Places and friction are proved to within a billionth, for rounding.
 
 The code for traffic and Fresh line is given only the pattern, a line and the tracks, so it can't read the oil as it lies. A ball's path isn't kept, so its track comes from rolling its shot again on the oil that it found.
 
@@ -102,6 +104,7 @@ The tests hold the last column to a third of the games, and the games won on Hou
 - The coach says where to aim only if your ball has at least 15 rpm for each mph, and Vera won't borrow a weaker hook than that.
 - The coach allows for the next ball drifting a little more. If that comes to 6 or more whole boards, either way, it names no figure, and says that the line is worn out and to move. Under 6, it also says to move if no angle would take the dots there.
 - The coach's half board rounds up in size, so 2.5 boards is 3 to either side. A first ball that fells nothing counts as your last ball at ten pins, so the button goes by it for the second.
+- The coach's button is under the traffic, beside the pins. It stays after a press, and whatever line you set.
 - The boards' numbers are fixed under the foul line, and leave the picture with it as the camera follows a ball.
 - Traffic compares whole boards: the one that each ball was on at each foot, which is also the track along which it moves the oil.
 - A ball has a track and counts as traffic as soon as it's on the card, so one that was rolling counts after a reload, as if you'd skipped it.
@@ -123,7 +126,7 @@ The tests hold the last column to a third of the games, and the games won on Hou
 
 | In site/src/ | |
 |-|-|
-| rules/ | The score, the oil, the ball, the pins, the rivals, traffic, Fresh line and the explanations. There are no vars or views here, and it has all the claims. |
+| rules/ | The score, the oil, the ball, the pins, the rivals, traffic, Fresh line, the coach's aim and the explanations. There are no vars or views here, and it has nearly all the claims. |
 | session.stet, playback.stet | The game on the page. A ball is worked out whole when it's bowled, and then shown as a film. |
 | dragging.stet, keys.stet, memory.stet, sound.stet | The pointer, the keyboard, storage and sound |
 | draw/ | What's painted on the canvases |
@@ -131,4 +134,4 @@ The tests hold the last column to a third of the games, and the games won on Hou
 
 To check it, run `stet prove --thorough` and then `stet test --thorough --scripts`. After a change to the ball, the pins, the oil or Rex, also run `stet build slow/sweep.stet && tmp/sweep`, which takes over 20 minutes on four cores. After a change to the ball, the patterns or the aim, run `stet build slow/angles.stet && tmp/angles`, which takes a minute.
 
-It uses Stet's look, icons, data table, dialog, tabs and shortcuts. It leaves out the shortcuts' command palette, since twelve keys need no search. The notice of a lost game is the look's alert and not a toast, which would float over the controls on a phone. "No board reaches the pocket" is written on the lane for the same reason.
+It uses Stet's look, icons, data table, dialog, tabs and shortcuts. It leaves out the shortcuts' command palette, since thirteen keys need no search. The notice of a lost game is the look's alert and not a toast, which would float over the controls on a phone. "No board reaches the pocket" is written on the lane for the same reason.

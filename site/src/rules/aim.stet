@@ -70,6 +70,7 @@ pub fn nearest_to(board: F64, shot: Shot, oil: Oil) -> Shot? {
 
   var best: (Shot, F64)? = none
   for steps in -widest_angle / angle_step..=widest_angle / angle_step {
+    // `best` is the nearest of the angles tried so far, with how far it misses.
     invariant if best is some((aimed, least)) { near_miss(aimed, board, oil) == least }
     invariant every step in -200..steps {
       if near_miss(turned(shot, step), board, oil) is some(other) {
