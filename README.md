@@ -42,26 +42,35 @@ These three go only by fresh oil and the paths of the balls that you've seen fin
 
 ## The rules that it keeps
 
-| Rule | Proved | Only tested |
-|-|-|-|
-| Scores are exact | A frame's points are the rule book's, with a strike's and a spare's bonuses, and are from 0 to 30. Each ball is marked as a strike, a spare or a count just as the book says, and has the same mark in the game's history. A running total adds up the frames so far, waits for all of them, and never changes once it's written. The last is the final score. The tenth frame has a third ball just when it's earned. | The symbols X, / and – for the marks, and what the scoreboard shows |
-| Turns go frame by frame | You finish each frame before the rival starts it, and the rival finishes it before you start the next. The game ends just when both cards are full. | That the page takes the turns |
-| Your ball leaves as you set it | The ball that's rolled is the shot that was given, from the foul line on its board, on the oil as it lies. That same ball meets the pins that were set for it, and the game's history records just that. | Its angle, speed and spin as it leaves, the tick at which the deck takes it over, and that the controls give the shot |
-| Scores come from the pins that fell | Each ball adds to its bowler's card the number of standing pins that have fallen when its crash ends, and nothing to the other card. The pins that it left are the next ball's rack, until the frame ends or the rack is cleared. In a crash no pin is added, lost or stood up again, and one that isn't scored never leans. A ball that's in the gutter strikes no pin. | Where the pins stand. The collisions and when a pin falls, since a deck where nothing fell would keep these claims. That a ball stays in a gutter that it enters, that a scored pin ends flat or in the pit, that the deck comes to rest, and that the film shows it |
-| Grip depends on the oil beneath the ball | At each step until a foot before the head pin, the ball's grip is that of the square that it's on, as the earlier balls have left it, and no other oil affects the step. Grip runs from 0.22 on dry boards to 0.02 on a full coat, and more oil never gives more. Friction pushes a slipping ball toward its roll by that grip times gravity, or by less if less ends the slip, and its path follows. | The ball's path from there on. That the ball stays under 57 mph, which the proof of the friction assumes. That proof also leaves out the gutter, and a slip of under 0.001 inches a second. How friction changes the roll, and the hook that all this adds up to |
-| Every roll moves oil, the rival's too | A ball that meets any oil on its track takes some off the lane, whoever bowls it. The track is the board that the ball is on at each foot, up to the pins or the gutter. Only squares within two boards of it change, and oil never moves toward the bowler. | Where the ball is between two ticks, which the track goes by. How much is lifted, and that some is smeared farther down |
-| Oil is never added during a game | After every ball, the oil on the lane plus what the balls have carried off equals what was laid. No square has less than none, and no ball finds more oil on the lane than an earlier one did. | The shapes of the patterns, and that the page goes on with the same game from ball to ball |
-| A reload never changes a ball | Any game that has been bowled comes back from its save as the very same game, with its shots, pins, scores and oil. Any other save comes back only with its own pattern, seed and shots, and only if each ball leaves the pins that were saved with it, which is checked each time the page opens. | The save's trip through JSON and the browser's storage, that a ball is saved before it's shown, and that no tab saves over another's ball. A kept save tests that a change to the code doesn't stop old games coming back |
-| A damaged game never costs you your best score or settings | Nothing | All of it, with drawn damage to each of the four |
-| The page says that it lost your game just when it did | Nothing | All of it |
-| The coach never says to aim 6 or more boards from the pocket | Advice that begins "For a strike" names from 1 to 5 boards, and so does the button. A hook that's strong enough to aim is called worn out just when it has hooked at least 4.7 boards more than on fresh oil, or 6.3 less. | Measuring the drift, and that the page shows its words. For the panel, which figure and side it names, and that the dots can be aimed there |
-| The coach's button aims where it says | Given the drift of your last ball at ten pins, its figure and side are the rule's, and it's withheld just for a small or worn-out sum, a weak hook or a place out of reach. Its line has that ball's board, speed and spin. Its dots end within half a board of where it says, and no angle on the slider ends nearer. Pressing it doesn't bowl, change the game or save one. | Measuring the drift, and which board is the pocket. That it shows only while you can bowl at all ten pins, that a press sets its line and a second changes nothing, and that it covers nothing that you aim by |
-| A board's number is never drawn on another board | Nothing | All of it, as the camera moves on screens of several shapes |
-| Traffic is the average count of nearby balls | Given the dots and the earlier balls' tracks, it's that average to the nearest tenth, with a half rounded up, and is never more than the number of balls. Each ball of a game has one track, with its bowler and the boards that its shot crossed on the oil that it found. | That the page gives it your dots and just the balls that have finished, and the review just the earlier ones. How the figure is written, and the lines that Tracks paints |
-| Fresh line sets the least used line | No line that it could have chosen has less traffic, a tie goes to the nearest board and then the lower, and a second press changes nothing. Its line has your speed and spin, and its dots end within half a board of the pocket. It considers every board for which an angle is found, and gives up only if there's none. | Finding each board's nearest angle, which slow/angles.stet checks against all 401 for every pattern, board, speed and spin. Which board is the pocket. That the button sets that line and changes no game, and that the coach names it |
-| A winning line stops working | Nothing | All of it, as below |
+The proofs are about the game's rules, in site/src/rules/. Every rule in the table also relies on three things that are only tested:
 
-The proofs are about the functions in site/src/rules/, and about calls that return. The one exception is what pressing the coach's button leaves alone, which is proved in session.stet and relies on Stet's experimental model of a page. That no shot makes them panic or run forever is only tested. Bowling after the game is over, or recording more pins than stand, is refused by a check at run time wherever the compiler can't rule it out. Places and friction are proved to within a billionth, for rounding.
+- **The page.** It passes your shot and the current game to the rules, takes the turns, shows the answers, and sets the line that a button chose.
+- **Measuring a path.** This finds where a ball or the dots are at each foot, which board they end on, how far a ball drifted, and which board is the pocket.
+- **Finishing.** No shot makes the rules crash or run forever.
+
+| Rule | Proved | Also only tested |
+|-|-|-|
+| Scores are exact | Each frame's points and each ball's mark follow the rule book, bonuses included. The tenth frame has a third ball just when it's earned. A running total waits for every frame up to it, adds them up, and never changes. The last one is the final score. | Writing the marks as X, / and –, and naming the winner |
+| Turns go frame by frame | You finish each frame before the rival starts it, and the rival finishes it before you start the next. The game ends just when both cards are full. | |
+| Your ball leaves as you set it | It starts at the foul line on your board, and rolls on the oil as it lies. The same ball meets the pins that were set for it, and the game records that shot. | That it leaves with your angle, speed and spin, and the point at which it can first hit a pin |
+| Scores come from the pins that fell | A ball adds the pins that it felled to its bowler's card, and nothing to the other card. The pins that it left stand for the next ball, until the frame ends or all are down. No pin is added, lost or stood up again during a ball, and any pin that tips counts as fallen. A ball in the gutter hits no pin. | Where the pins stand, how they collide, and that they fall at all. That a ball stays in the gutter, that a fallen pin ends flat or in the pit, and that everything comes to rest |
+| Grip depends on the oil beneath the ball | Until a foot before the head pin, a ball's grip comes only from the oil on the square that it's on, as earlier balls left it. Grip runs from 0.22 on dry boards to 0.02 on a full coat, and more oil never gives more grip. Friction pushes a skidding ball the way that it's spinning, by its grip times gravity, or by less if that's enough to end the skid. | The path from there on, how friction changes the spin, and that all this makes a hook. Friction in the gutter, or on a skid of under 0.001 inches a second. That a ball stays under 57 mph, which the proof of friction assumes |
+| Every roll moves oil, the rival's too | A ball that meets any oil on its track takes some off the lane, whoever bowls it. Its track is the board that it's on at each foot, up to the pins or the gutter. Only oil within two boards of that changes, and none moves toward the bowler. | How much is lifted, and that some is smeared farther down |
+| Oil is never added during a game | The oil on the lane, plus what the balls have carried off, always equals what was laid. No ball finds more oil on the lane than an earlier one did, and no square has less than none. | The shapes of the patterns |
+| A reload never changes a ball | Any game comes back from its save with the same shots, pins, scores and oil. A save that's been altered, or is from another version, comes back only if its shots still leave the pins that were saved. That's checked each time the page opens. | Writing the save to the browser's storage and reading it back. That a ball is saved before it's shown, that no tab saves over another's ball, and that a game kept from an earlier version still comes back |
+| The coach never says to aim 6 or more boards from the pocket | The button names from 1 to 5 boards, and so does the panel's advice that begins "For a strike". A ball with at least 15 rpm for each mph has its line called worn out just when it hooked at least 4.7 boards more than on fresh oil, or at least 6.3 less. | That the panel names the right figure and side, and that the dots can be aimed there |
+| The coach's button aims where it says | Its figure and side are as in "Taking the coach's aim". After a ball at ten pins, the coach has an aim to offer unless the sum is too small or too large, the hook is too weak, or no angle will do. Its line has that ball's board, speed and spin. The dots end within half a board of where it says, and no angle on the slider ends nearer. Pressing it doesn't bowl, change the game or save one. | That it shows only while you can bowl at all ten pins, that a second press changes nothing, and that it covers nothing that you aim by |
+| Traffic is the average count of nearby balls | It's the average that "Finding boards that no ball has used" describes, and is never more than the number of balls. Each ball has one track, which has its bowler and the boards that it crossed. | That it counts just the balls that have finished, and in the review just the earlier ones |
+| Fresh line sets the least used line | It keeps your speed and spin, and its dots end within half a board of the pocket. Of the lines that it finds, it takes the one with the least traffic, and a tie goes to the nearest board and then the lower. It gives up only if it finds none, and a second press changes nothing. | That it finds the nearest angle from every board that has one, which slow/angles.stet checks for every pattern, board, speed and spin. That pressing it changes no game, and that the coach names the same line |
+
+These rules are only tested:
+
+- A winning line stops working, as the next section says.
+- A damaged game never costs you your best score or settings.
+- The page says that it lost your game just when it did.
+- A board's number is never drawn on another board.
+
+One proof is about the page: that pressing the coach's button leaves the game alone. It's in session.stet, and relies on Stet's experimental model of a page. Places and friction are proved to within a billionth, for rounding. A ball after the game is over, or a count of more pins than stand, is refused by a check at run time wherever the compiler can't rule it out.
 
 The code for traffic and Fresh line is given only the pattern, a line and the tracks, so it can't read the oil as it lies. A ball's path isn't kept, so its track comes from rolling its shot again on the oil that it found.
 
