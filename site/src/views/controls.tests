@@ -1,6 +1,7 @@
 import test_tabs { BrowserTab, becomes_true, css, role }
 import /site/src/helpers {
-  bowl, marks, open_alley, open_kept, readings, set_shot, shown_traffic, storage_key,
+  bowl, marks, open_alley, open_kept, open_kept_on_touch_screen, readings, set_shot, shown_traffic,
+  storage_key,
 }
 
 with test_tabs
@@ -103,4 +104,34 @@ test "Fresh line changes neither the card nor the save, and its line strikes" {
   bowl(tab)
   expect tab.texts(css(".coach > *"))[..3]
     == ["Frame 7: Strike", "Held its line", "It reached board 17.5."]
+}
+
+fn page_top(tab: BrowserTab) -> F64 { tab.bounding_box(css("header")).y }
+
+// Puts a finger this share of the way along a slider, and slides it by some pixels.
+fn swipe(tab: BrowserTab, slider: Str, share: F64, across: F64, down: F64) {
+  box = tab.bounding_box(slider)
+  (x, y) = (box.width * share, box.height / 2.0)
+  tab.finger_down(slider, x, y)
+  if across != 0.0 or down != 0.0 { tab.finger_move(slider, x + across, y + down) }
+  tab.finger_up()
+}
+
+test "a swipe up from a slider scrolls the page, and leaves the line as it was" {
+  set_time_limit(120s)
+  tab = open_kept_on_touch_screen(11, 375, 667)
+  swipe(tab, each("Board", "Angle", "Speed", "Spin"), 1.0 / 3.0, 0.0, -150.0)
+  expect page_top(tab) < 0.0
+  expect readings(tab) == ["17", "2.36° right", "17 mph", "325 rpm left"]
+}
+
+test "a tap or a sideways drag sets a slider, and a later scroll keeps what it set" {
+  set_time_limit(120s)
+  tab = open_kept_on_touch_screen(11, 375, 667)
+  from = each(1.0 / 3.0, 0.8)
+  swipe(tab, "Angle", from, (1.0 / 3.0 - from) * tab.bounding_box("Angle").width, 0.0)
+  line = readings(tab)
+  expect line[1].ends_with("left") and page_top(tab) > 0.0
+  swipe(tab, "Angle", 0.9, 0.0, -150.0)
+  expect page_top(tab) < 0.0 and readings(tab) == line
 }
