@@ -21,6 +21,8 @@ The dotted line shows where your shot would go on *fresh* oil, so the gap betwee
 
 **New game** offers three rivals and three patterns of oil.
 
+A touch that scrolls the page leaves your line as it was. A slider may jump as your finger lands on it, and then goes back.
+
 ### Taking the coach's aim
 
 Whenever you can bowl at all ten pins, the coach may put a button on the lane, such as **Coach: aim 4 boards right**. The C key presses it too. It goes back to the board, speed and spin of your last ball at ten pins, and sets the angle whose dots end nearest that many boards from the pocket. It doesn't bowl.
@@ -68,6 +70,7 @@ These rules are only tested:
 - A winning line stops working, as the next section says.
 - A damaged game never costs you your best score or settings.
 - The page says that it lost your game just when it did.
+- Scrolling never changes your line.
 - A board's number is never drawn on another board.
 
 One proof is about the page: that pressing the coach's button leaves the game alone. It's in session.stet, and relies on Stet's experimental model of a page. Places and friction are proved to within a billionth, for rounding. A ball after the game is over, or a count of more pins than stand, is refused by a check at run time wherever the compiler can't rule it out.
@@ -118,7 +121,7 @@ The tests hold the last column to a third of the games, and the games won on Hou
 - Traffic compares whole boards: the one that each ball was on at each foot, which is also the track along which it moves the oil.
 - A ball has a track and counts as traffic as soon as it's on the card, so one that was rolling counts after a reload, as if you'd skipped it.
 - Fresh line and the coach's button try the angles that the slider can set, which are 0.02° apart. The dots end level with the head pin, and the pocket is board 17.7, or 22.3 for spin to the right.
-- "No board reaches the pocket" goes once your line changes, even if you change it back, or when you bowl, start a new game or catch up with another tab. A key or a touch that leaves the line as it was doesn't end it.
+- "No board reaches the pocket" goes once your line changes, even if you change it back, or when you bowl, start a new game or catch up with another tab. A key or a touch that leaves the line as it was doesn't end it, and nor does a touch that's undone because it scrolled or was interrupted.
 - A ball is wiped between rolls, so the oil that it carries off never comes back. A square can gain oil from a smear, but the lane as a whole can't.
 - Boards are counted from the right, as bowlers count them. Drift is measured level with the head pin, where a ball in the gutter counts as being at the lane's edge.
 - The rivals aim from the real oil: Dot as it was four balls ago, Rex two, and Vera as it is now. If a line can't reach the pocket any more, they move their feet, or else fall back on the pattern's opening line.

@@ -1,4 +1,4 @@
-// Setting up a shot by dragging on the lane.
+// Setting up a shot by dragging on the lane or a slider.
 import ./draw/camera { Camera }
 import ./rules/lane
 import ./rules/shot { Shot }
@@ -11,8 +11,17 @@ const ball_zone = 110.0
 // A line can't be aimed at a place nearer than this, where a small move would swing it wildly.
 const nearest_target = 120.0
 
-type Handle = ball | aim
-pub type Drag { pointer: Int, handle: Handle, line_before: Shot, balls_bowled: Size }
+type Handle = ball | aim | slider
+pub type Drag { pointer: Int, handle: Handle, before: session.Setup, balls_bowled: Size }
+
+fn Drag.new(event: PointerEvent, handle: Handle) -> Drag {
+  Drag {
+    pointer: event.id,
+    handle,
+    before: session.setup(),
+    balls_bowled: session.game.deliveries.size,
+  }
+}
 
 fn place_of(event: PointerEvent) -> Vector {
   Camera(event.width, event.height, 0.0).place_at(event.x, event.y)
@@ -20,15 +29,14 @@ fn place_of(event: PointerEvent) -> Vector {
 
 pub fn start(edit drag: Drag?, event: PointerEvent) {
   if not session.can_bowl or event.button != 0 or drag is not none { return }
-  handle = if place_of(event).y < ball_zone { Handle.ball } else { Handle.aim }
-  drag = Drag {
-    pointer: event.id,
-    handle,
-    line_before: session.line,
-    balls_bowled: session.game.deliveries.size,
-  }
-
+  drag = Drag(event, if place_of(event).y < ball_zone { :ball } else { :aim })
   follow(drag, event)
+}
+
+// The browser moves a slider as a finger lands on it, and cancels the touch if it turns out to be
+// a scroll.
+pub fn start_on_slider(edit drag: Drag?, event: PointerEvent) {
+  if (event.touch or event.pen) and drag is none { drag = Drag(event, :slider) }
 }
 
 // A drag belongs to one pointer, and to the ball that it began on.
@@ -57,6 +65,6 @@ fn foul_line_x(event: PointerEvent) -> F64 {
 }
 
 pub fn end(edit drag: Drag?, event: PointerEvent, is_canceled: Bool) {
-  if is_canceled and held_by(drag, event) is some(held) { session.set_line(held.line_before) }
+  if is_canceled and held_by(drag, event) is some(held) { session.put_back(held.before) }
   if drag?.pointer == event.id { drag = none }
 }

@@ -134,6 +134,17 @@ pub fn set_line(shot: Shot) {
   if @is_spare { @spare_line = shot } else { @strike_line = shot }
 }
 
+// All that setting a line changes, for a touch that may have to be undone.
+pub type Setup { line: Shot, has_no_fresh_line: Bool }
+
+pub fn setup() -> Setup { Setup { line: @line, has_no_fresh_line: @has_no_fresh_line } }
+
+pub fn put_back(earlier: Setup) {
+  if not @can_bowl { return }
+  set_line(earlier.line)
+  @has_no_fresh_line = earlier.has_no_fresh_line
+}
+
 pub fn take_fresh_line() {
   if not @can_bowl_at_ten { return }
   if @suggestion is some(found) { set_line(found.shot) } else { @has_no_fresh_line = true }

@@ -1,4 +1,5 @@
 // The four things that the player chooses, and the buttons beneath them.
+import /site/src/dragging { Drag }
 import /site/src/memory
 import /site/src/rules/game { Bowler }
 import /site/src/rules/lane
@@ -17,7 +18,16 @@ pub view Controls() {
   // The sliders show whichever ball is on the lane, so the player can learn from the rival's.
   live shown = session.playing?.delivery.shot else session.line
 
-  <section class="controls" aria-label="Shot">
+  // The sliders share it, so that two fingers that scroll put back the line that the first found.
+  var drag: Drag? = none
+
+  <section
+    class="controls"
+    aria-label="Shot"
+    on.pointerdown={dragging.start_on_slider(edit @drag, event)}
+    on.pointerup={dragging.end(edit @drag, event, is_canceled: false)}
+    on.pointercancel={dragging.end(edit @drag, event, is_canceled: true)}
+  >
     <h2>{@heading}</h2>
     // Boards are counted from the right, so this slider runs the same way.
     <Slider
@@ -74,6 +84,9 @@ pub view Controls() {
 
 // `range` has the least, the most and the step.
 view Slider(label: Str, reading: Str, range: (Int, Int, Int), amount: Int, on.move: Int, ...input) {
+  // A slanting touch can go on moving the slider after the browser has taken it for a scroll.
+  var is_scrolling = false
+
   <div class="slider">
     <span aria-hidden="true">{label}</span>
     <b aria-hidden="true">{reading}</b>
@@ -86,7 +99,10 @@ view Slider(label: Str, reading: Str, range: (Int, Int, Int), amount: Int, on.mo
       step={range.2}
       value={amount}
       disabled={not session.can_bowl}
-      on.input={on.move(value)}
+      on.input={if not @is_scrolling { on.move(value) }}
+      on.pointercancel={@is_scrolling = event.touch or event.pen}
+      on.touchend={@is_scrolling = false}
+      on.touchcancel={@is_scrolling = false}
       ...
     />
   </div>

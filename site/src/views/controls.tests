@@ -1,3 +1,4 @@
+import random
 import test_tabs { BrowserTab, becomes_true, css, role }
 import /site/src/helpers {
   bowl, marks, open_alley, open_kept, open_kept_on_touch_screen, readings, set_shot, shown_traffic,
@@ -138,42 +139,54 @@ test "a tap or a sideways drag sets a slider, and a later scroll keeps what it s
 
 const sliders: List<Text> = ["Board", "Angle", "Speed", "Spin"]
 
-// A finger lands some way along a slider, and slides up. It goes `lean` quarters as far sideways,
-// toward the slider's middle.
-data Touch { slider: Choice, percent: Percent, lean: Lean, has_second_finger: Bool }
-type Choice = Int where 0 <= it < 4
-type Percent = Int where 1 <= it <= 99
-type Lean = Int where 0 <= it <= 5
-
 // All that the page shows, with the places of the sliders' thumbs.
 fn all_shown(tab: BrowserTab) -> (Text, List<Text>) {
   (tab.screen(), sliders.map(slider => tab.value(slider)))
 }
 
-test "whichever touch scrolls the page or the column beside the lane, it changes nothing else" (
-  touches: [Touch; 3],
-  is_sideways: Bool,
-  is_spare: Bool,
-) {
+test "whichever touch scrolls the page or the column beside the lane, it changes nothing else" {
   set_time_limit(120s)
-  (width, height) = if is_sideways { (667, 375) } else { (375, 667) }
-  tab = open_kept_on_touch_screen(if is_spare { 8 } else { 11 }, width, height)
-  if not is_spare { press_with_no_board(tab) }
-  for touch in touches {
-    (slider, other) = (sliders[touch.slider], sliders[(touch.slider + 2) % 4])
-    box = tab.bounding_box(slider)
-    (x, y) = (box.width * F64(touch.percent) / 100.0, box.height / 2.0)
-    across = (16.0 * F64(touch.lean)).copysign(box.width / 2.0 - x)
-    before = all_shown(tab)
-    tab.finger_down(slider, x, y)
-    if touch.has_second_finger { tab.finger_down(other, x, y, finger: 2) }
-    tab.finger_move(slider, x + across, y - 64.0)
-    tab.finger_up()
-    if touch.has_second_finger { tab.finger_up(finger: 2) }
+  (width, height, balls) = each((375, 667, 11), (375, 667, 8), (667, 375, 11), (667, 375, 8))
+  tab = open_kept_on_touch_screen(balls, width, height)
+  if tab.is_enabled("Fresh line") { press_with_no_board(tab) }
+  var rng = random.new(width + balls)
+  for at, slider in sliders {
+    // The finger goes up, and this many quarters as far toward the slider's middle.
+    for lean in 0..=5 {
+      for has_second_finger in [false, true] {
+        box = tab.bounding_box(slider)
+        (x, y) = (box.width * F64(1 + rng.below(99)) / 100.0, box.height / 2.0)
+        before = all_shown(tab)
+        tab.finger_down(slider, x, y)
+        if has_second_finger { tab.finger_down(sliders[(at + 2) % 4], x, y, finger: 2) }
+        tab.finger_move(slider, x + (16.0 * F64(lean)).copysign(box.width / 2.0 - x), y - 64.0)
+        tab.finger_up()
+        if has_second_finger { tab.finger_up(finger: 2) }
 
-    has_scrolled = tab.bounding_box(slider).y != box.y
-    if touch.lean < 4 and not touch.has_second_finger { expect has_scrolled }
-    if has_scrolled { expect all_shown(tab) == before }
-    tab.scroll_by(css(".controls h2"), 0.0, -500.0)
+        has_scrolled = tab.bounding_box(slider).y != box.y
+        if lean < 4 and not has_second_finger { expect has_scrolled }
+        if has_scrolled { expect all_shown(tab) == before }
+        tab.scroll_by(css(".controls h2"), 0.0, -500.0)
+      }
+    }
   }
+}
+
+test "a swipe that goes just as far sideways as up scrolls, and the slider still works afterward" {
+  tab = open_kept_on_touch_screen(11, 375, 667)
+  before = all_shown(tab)
+  swipe(tab, "Board", 0.02, 64.0, -64.0)
+  expect page_top(tab) < 0.0 and all_shown(tab) == before
+  tab.type("Board", "30")
+  expect readings(tab)[0] == "30"
+}
+
+test "an interrupted touch puts a slider back, and it still works afterward" {
+  tab = open_kept_on_touch_screen(11, 375, 667)
+  tab.finger_down("Speed", 5.0, 5.0)
+  expect readings(tab)[2] == "12 mph"
+  tab.cancel_touch()
+  expect readings(tab)[2] == "17 mph"
+  tab.type("Speed", "20")
+  expect readings(tab)[2] == "20 mph"
 }
