@@ -1,5 +1,6 @@
-import test_tabs { becomes_true, wait }
-import ./helpers { are_tracks_on, marks, open_alley, readings }
+import test_tabs { BrowserTab, becomes_true, css, role, wait }
+import ./helpers { are_tracks_on, marks, open_alley, open_kept, readings, stored_game }
+import ./rules/shot { Shot }
 
 with test_tabs
 
@@ -53,4 +54,53 @@ test "T turns Tracks over once however long it's held, even while a ball rolls" 
   tab.press("space")
   tab.press("t")
   expect not are_tracks_on(tab) and tab.is_disabled("Bowl")
+}
+
+// The shots that have been bowled since the kept game's first 11.
+fn new_shots(tab: BrowserTab) -> List<Shot> {
+  saved = stored_game(tab) else panic("no game is saved")
+  saved.shots[11..]
+}
+
+// Presses Tab until a button has the focus.
+fn tab_to(tab: BrowserTab, button: Str) {
+  for _ in 0..20 {
+    tab.press("tab")
+    if tab.is_focused(button) { return }
+  }
+
+  panic("Tab doesn't reach {button}")
+}
+
+test "Space bowls the line as it was fine-tuned after a click on a button" {
+  (button, nudges, board, angle) = each(
+    ("Coach: aim 4 boards right", 2, 17, 276),
+    ("Fresh line", 1, 11, 192),
+    ("Tracks", 0, 17, 236),
+  )
+
+  tab = open_kept(11)
+  tab.click(button)
+  for _ in 0..nudges { tab.press("d") }
+  tab.press("space")
+  expect new_shots(tab) == [Shot { board, angle, speed: 17, spin: -325 }]
+  expect are_tracks_on(tab) == (button == "Tracks")
+}
+
+test "Space doesn't reopen the help that was closed while a ball rolled, and bowls the next" {
+  set_time_limit(120s)
+  tab = open_kept(11)
+  for button in ["Bowl", "How to play", "Got it"] { tab.click(button) }
+  tab.press("space")
+  expect tab.count(role(:dialog)) == 0
+  expect becomes_true(20s, () => tab.is_enabled("Bowl"))
+  tab.press("space")
+  expect tab.count(role(:dialog)) == 0 and new_shots(tab).size == 2
+}
+
+test "a button that's reached by Tab takes Space and Enter" {
+  tab = open_kept(11)
+  tab_to(tab, "Tracks")
+  tab.press(each("space", "enter"))
+  expect are_tracks_on(tab) and new_shots(tab) == []
 }
