@@ -1,5 +1,5 @@
 import test_tabs { BrowserTab, becomes_true, css, role, wait }
-import ./helpers { are_tracks_on, marks, open_alley, open_kept, readings, stored_game }
+import ./helpers { are_tracks_on, marks, open_alley, open_kept, readings, storage_key, stored_game }
 import ./rules/shot { Shot }
 
 with test_tabs
@@ -103,4 +103,90 @@ test "a button that's reached by Tab takes Space and Enter" {
   tab_to(tab, "Tracks")
   tab.press(each("space", "enter"))
   expect are_tracks_on(tab) and new_shots(tab) == []
+}
+
+// What a button could change, apart from the line.
+fn settings_and_dialogs(tab: BrowserTab) -> (Bool, Bool, Int) {
+  (are_tracks_on(tab), tab.is_visible("Mute"), tab.count(role(:dialog)))
+}
+
+fn expect_space_only_bowls(tab: BrowserTab) {
+  tab.press("d")
+  (before, shots, line) = (settings_and_dialogs(tab), new_shots(tab), readings(tab))
+  can_bowl = tab.is_enabled("Bowl")
+  tab.press("shift+space")
+  expect settings_and_dialogs(tab) == before and readings(tab) == line
+  tab.press("space")
+  expect settings_and_dialogs(tab) == before and readings(tab) == line
+  expect new_shots(tab).size == shots.size + if can_bowl { 1 } else { 0 }
+}
+
+test "whichever button was clicked or tapped, Space bowls if the player can, and does nothing else" {
+  set_time_limit(120s)
+  (is_finger, is_rolling) = (each(false, true), each(false, true))
+  tab = open_kept(11)
+  saved = tab.stored(:local, storage_key)
+
+  // The buttons are found on the page, so that a new one is tried too.
+  for at in 0..tab.count(css("button")) {
+    tab.store(:local, storage_key, saved, is_heard: false)
+    tab.reload()
+    if is_rolling { tab.press("space") }
+    (button, page) = (tab.bounding_boxes(css("button"))[at], tab.bounding_box(css("main")))
+    (x, y) = (button.x - page.x + 10.0, button.y - page.y + 10.0)
+    if is_finger {
+      tab.finger_down(css("main"), x, y)
+      tab.finger_up()
+    } else {
+      tab.point_at(css("main"), x, y)
+      tab.pointer_down()
+      tab.pointer_up()
+    }
+
+    if tab.count(role(:dialog)) > 0 { tab.press("escape") }
+    expect_space_only_bowls(tab)
+  }
+}
+
+test "however a dialog was opened and closed, Space doesn't open it again" {
+  set_time_limit(120s)
+  (opener, closer) = each(("How to play", "Got it"), ("New game", "Cancel"))
+  way = each("click", "space", "escape", "outside")
+  tab = open_kept(11)
+
+  // The player can bowl the first time, and so a ball is rolling the second.
+  for _ in 0..2 {
+    tab.point_at(css("#lane"), 20.0, 250.0)
+    tab_to(tab, opener)
+    tab.press("space")
+    expect tab.count(role(:dialog)) == 1
+    match way {
+      "click" => tab.click(closer)
+      "space" => tab.press_in(closer, "space")
+      "escape" => tab.press("escape")
+      else => {
+        tab.pointer_down()
+        tab.pointer_up()
+      }
+    }
+
+    expect tab.count(role(:dialog)) == 0
+    expect_space_only_bowls(tab)
+  }
+}
+
+test "a button takes Space just when Tab has reached it since it was last clicked" {
+  set_time_limit(120s)
+  tab = open_kept(11)
+  tab_to(tab, "Fresh line")
+  tab.click("Fresh line")
+  expect_space_only_bowls(tab)
+  tab.press("escape")
+  expect becomes_true(2s, () => tab.is_enabled("Fresh line"))
+
+  shots = new_shots(tab)
+  tab.type("Board", "39")
+  tab_to(tab, "Fresh line")
+  tab.press("space")
+  expect tab.value("Board") != "39" and new_shots(tab) == shots
 }
