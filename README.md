@@ -23,6 +23,8 @@ The dotted line shows where your shot would go on *fresh* oil, so the gap betwee
 
 A touch that scrolls the page leaves your line as it was. A slider may jump as your finger lands on it, and then goes back.
 
+During a game, with no dialog open, Space bowls if you can bowl, and otherwise does nothing. That holds after you've clicked or tapped a button, or closed its dialog. A button that you reach by Tab takes Space and Enter itself.
+
 ### Taking the coach's aim
 
 Whenever you can bowl at all ten pins, the coach may put a button on the lane, such as **Coach: aim 4 boards right**. The C key presses it too. It goes back to the board, speed and spin of your last ball at ten pins, and sets the angle whose dots end nearest that many boards from the pocket. It doesn't bowl.
@@ -71,6 +73,7 @@ These rules are only tested:
 - A damaged game never costs you your best score or settings.
 - The page says that it lost your game just when it did.
 - Scrolling never changes your line.
+- Space never presses a button again because you clicked or tapped it, or closed its dialog.
 - A board's number is never drawn on another board.
 
 One proof is about the page: that pressing the coach's button leaves the game alone. It's in session.stet, and relies on Stet's experimental model of a page. Places and friction are proved to within a billionth, for rounding. A ball after the game is over, or a count of more pins than stand, is refused by a check at run time wherever the compiler can't rule it out.

@@ -15,16 +15,22 @@ view Page() {
   var is_choosing = false
   var is_helping = false
 
-  // The focus would go back to the button that opened the dialog, and Space would open it again.
+  // The focus goes back to the button that opened the dialog, and Space mustn't open it again.
   action close_dialogs() {
     restart if running
 
     (@is_choosing, @is_helping) = (false, false)
     await next_draw()
+    keys.note_dialog_closed()
     if session.can_bowl { Window.focus("bowl") }
   }
 
-  <main class="alley dark" on.keydown={keys.press(event)}>
+  <main
+    class="alley dark"
+    on.keydown={keys.press(event)}
+    on.keyup={keys.withhold_space(event)}
+    on.mousedown={keys.note_mousedown(event)}
+  >
     <Header on.help={@is_helping = true} on.new_game={@is_choosing = true}/>
     <Scoreboard/>
     if session.is_over {

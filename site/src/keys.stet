@@ -34,8 +34,29 @@ pub const commands: List<Command<Move>> = [
 
 var listener = shortcuts.Listener()
 
+// Where a click, a tap or a dialog's closing last left the focus, until the player presses Tab.
+// They didn't choose it for the keyboard, so it doesn't take Space.
+var left_focused: Element? = none
+
+// A tap sends a mousedown too, just as it moves the focus.
+pub fn note_mousedown(event: PointerEvent) {
+  target = browser.event_of(event.handle)?.target?.as<Element>()
+  if target?.closest("button") is some(button) { @left_focused = button }
+}
+
+pub fn note_dialog_closed() { @left_focused = document.active_element }
+
+// The browser would press the button for Shift and Space too, and for Space's release while the
+// button is still down from a tap.
+pub fn withhold_space(event: KeyEvent) {
+  if session.is_over or event.key != " " { return }
+  if document.active_element == @left_focused { event.prevent_default() }
+}
+
 pub fn press(event: KeyEvent) {
+  if event.key == "Tab" and not (event.alt or event.ctrl or event.meta) { @left_focused = none }
   if session.is_over or is_for_focused_control(event) { return }
+  withhold_space(event)
   match @listener.press(event, commands) else return {
     :board(amount) => session.set_line(session.line.nudged(board: amount))
     :angle(amount) => session.set_line(session.line.nudged(angle: amount))
@@ -49,13 +70,13 @@ pub fn press(event: KeyEvent) {
   }
 }
 
-// A slider keeps its arrow keys, and a button keeps Space. The board's slider runs backward, so its
-// arrows are handled here, where left is sure to mean left.
+// A slider keeps its arrow keys, and a button that the player has moved to keeps Space. The board's
+// slider runs backward, so its arrows are handled here, where left is sure to mean left.
 fn is_for_focused_control(event: KeyEvent) -> Bool {
   focused = document.active_element else return false
   match focused.tag_name {
     "INPUT" => event.key.starts_with("Arrow") and focused.id != "board"
-    "BUTTON" => event.key == " "
+    "BUTTON" => event.key == " " and focused != @left_focused
     else => false
   }
 }

@@ -153,10 +153,10 @@ test "however a dialog was opened and closed, Space doesn't open it again" {
   (opener, closer) = each(("How to play", "Got it"), ("New game", "Cancel"))
   way = each("click", "space", "escape", "outside")
   tab = open_kept(11)
+  tab.point_at(css("#lane"), 20.0, 250.0)
 
   // The player can bowl the first time, and so a ball is rolling the second.
   for _ in 0..2 {
-    tab.point_at(css("#lane"), 20.0, 250.0)
     tab_to(tab, opener)
     tab.press("space")
     expect tab.count(role(:dialog)) == 1
