@@ -1,6 +1,6 @@
 import test_tabs { BrowserTab, becomes_true, css, role, wait }
 import /site/src/helpers {
-  bowl, bowl_gutter_ball, game_after, kept_game, open_alley, open_kept, open_saved, readings,
+  bowl, bowl_gutter_ball, game_after, kept_game, marks, open_alley, open_kept, open_saved, readings,
   set_shot, shown_traffic, storage_key,
 }
 import /site/src/rules/pattern { Pattern }
@@ -214,4 +214,30 @@ test "the button follows a frame that's bowled in another tab" {
   expect becomes_true(2s, () => coach(tab)[1] == "Drifted 3.3 boards left")
   tab.click("Coach: aim 4 boards right")
   expect line_of(tab) == "17, 2.72° right, 17 mph, 325 rpm left"
+}
+
+const none_fresher = "No line to the pocket is fresher at this speed and spin. Change one of them, and press Fresh line."
+
+test "the coach doesn't name the line that it says to leave, and follows the speed and spin" {
+  set_time_limit(120s)
+  tab = open_kept(0)
+  for _ in 0..5 {
+    set_shot(tab, 22, 368, 17, -475)
+    bowl(tab)
+    if tab.has_text(css(".controls h2"), "Pick up the") { bowl(tab) }
+  }
+
+  expect marks(tab, "you")[..6] == ["X", "X", "9–", "X", "8–", ""]
+  expect shown_traffic(tab) == "Traffic: 7.0"
+  leave = "This line can't be aimed far enough right to allow for the drift. Move to boards that no ball has used."
+  expect coach(tab)[3..] == [leave, none_fresher]
+  tab.click("Fresh line")
+  expect line_of(tab) == "22, 3.68° right, 17 mph, 475 rpm left"
+
+  tab.type("Spin", "-450")
+  expect coach(tab)[3..] == [leave, "Fresh line is board 28, 4.00° right, with traffic 3.9."]
+  tab.type("Spin", "-325")
+  expect coach(tab)[3..] == [leave, "Fresh line is board 8, 1.68° right, with traffic 0.4."]
+  tab.type("Spin", "-500")
+  expect coach(tab)[3..] == [leave]
 }
