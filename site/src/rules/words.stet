@@ -1,12 +1,17 @@
 // How shots and their results are put into words.
 import ./aim
+import ./ball { Run }
 import ./coaching { Offer }
 import ./drift { Drift }
 import ./fresh_line { Line }
 import ./game { Delivery }
+import ./lane { Board }
 import ./oil { Oil }
+import ./pattern { Pattern }
 import ./pin
 import ./shot { Shot }
+import ./track { Track }
+import ./traffic as line_traffic
 
 pub fn side(is_left: Bool) -> Str {
   if is_left { "left" } else { "right" }
@@ -132,9 +137,34 @@ const out_of_reach = "This line can't be aimed far enough"
 // Whether a piece of advice leaves the player no choice but to move.
 pub fn calls_for_a_move(said: Str) -> Bool { said == worn_out or said.starts_with(out_of_reach) }
 
-pub fn suggestion(line: Line) -> Text {
+const none_fresher = "No line to the pocket is fresher at this speed and spin. Change one of them, and press Fresh line."
+
+// Where to go, for a player who's told to leave the line that they `bowled`. `line` is what Fresh
+// line would set.
+pub fn suggestion(line: Line, bowled: Shot, pattern: Pattern, earlier: [Track]) -> Text {
+  // A line is named just when it has less traffic than the one to leave would show now.
+  spec to_beat = line_traffic.on(Run.of(bowled, pattern.fresh()), pattern, earlier)
+  claim if line.traffic < to_beat {
+    result.starts_with("Fresh line is board {line.shot.board}, ")
+  } else {
+    result == none_fresher
+  }
+
   aimed = angle(line.shot.angle).lower_ascii()
   "Fresh line is board {line.shot.board}, {aimed}, with traffic {decimal(line.traffic)}."
+}
+
+// The coach never sends the player back to the line that they were told to leave.
+pub proof fn the_line_to_leave_is_never_named(
+  bowled: Shot,
+  board: Board,
+  pattern: Pattern,
+  earlier: [Track],
+) {
+  spec lines = fresh_line.candidates(bowled.speed, bowled.spin, pattern, earlier)
+  claim if fresh_line.least_used(lines, board) is some(line) and line.shot == bowled {
+    if suggestion(line, bowled, pattern, earlier) returns said { said == none_fresher }
+  }
 }
 
 pub fn coach_button(offer: Offer) -> Text {

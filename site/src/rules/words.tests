@@ -10,9 +10,6 @@ expect spin(-325) == "325 rpm left" and spin(25) == "25 rpm right" and spin(0) =
 expect pins([4, 7, 10]) == "4-7-10"
 expect traffic(0) == "Traffic: 0.0" and traffic(161) == "Traffic: 16.1"
 
-expect suggestion(Line { shot: shot.straight_ball, traffic: 24 })
-  == "Fresh line is board 20, straight, with traffic 2.4."
-
 expect final_score(201, 180, "Rex") == "You win, 201 to 180"
 expect final_score(90, 180, "Rex") == "Rex wins, 180 to 90"
 expect final_score(180, 180, "Rex") == "A tie, at 180 each"
@@ -136,6 +133,21 @@ test "only a line that's worn out or can't be aimed calls for a move" {
   said =
     advice(Drift { ..held, from_drying: tenths }, Shot { ..Pattern.house.tip, board, spin }, fresh)
   expect calls_for_a_move(said) == expected
+}
+
+test "a line is named only if it shows at least a tenth less traffic than the one to leave" {
+  bowled = Shot { ..shot.straight_ball, board: 5 }
+  earlier = List.filled(3, Track { bowler: :you, boards: List.filled(60, 5), places: [] })
+  said = [24, 29, 30, 31].map(tenths => {
+    suggestion(Line { shot: shot.straight_ball, traffic: tenths }, bowled, :house, earlier)
+  })
+
+  expect said == [
+    "Fresh line is board 20, straight, with traffic 2.4.",
+    "Fresh line is board 20, straight, with traffic 2.9.",
+    none_fresher,
+    none_fresher,
+  ]
 }
 
 test "a weak hook is told to spin more, however far it drifts" {

@@ -1,6 +1,7 @@
 // What the player's last strike ball did, which is their only clue to the oil during a game.
 import /site/src/rules/drift { Drift }
 import /site/src/rules/game { Delivery }
+import /site/src/rules/shot { Shot }
 import /site/src/rules/words
 import /site/src/session
 
@@ -27,12 +28,12 @@ view LastBall(delivery: Delivery, drift: Drift) {
   <h2 class.drifted={drift.is_noticeable()}>{words.verdict(drift)}</h2>
   <p>{words.observation(drift)}</p>
   <p class="advice">{advice}</p>
-  if words.calls_for_a_move(advice) { <Suggestion/> }
+  if words.calls_for_a_move(advice) { <Suggestion bowled={delivery.shot}/> }
 }
 
 // It follows the controls, so it's a view of its own, and a drag doesn't work out the advice again.
-view Suggestion() {
+view Suggestion(bowled: Shot) {
   line = session.suggestion else return
 
-  <p class="advice">{words.suggestion(line)}</p>
+  <p class="advice">{words.suggestion(line, bowled, session.game.pattern, session.tracks)}</p>
 }
