@@ -42,7 +42,9 @@ These three go only by fresh oil and the paths of the balls that you've seen fin
 
 - **Tracks**, or the T key, shows or hides the path that each ball of this game really took, up to the pins or the gutter, in its bowler's color.
 - **Traffic** says how used your line is. At each foot of the pattern's oiled length where the dots are still on the lane, it counts the earlier balls that passed within two boards of them. It's the average of those counts, to one decimal, with a half rounded up. The review gives the traffic that each ball had just before it was bowled.
-- **Fresh line**, or the F key, works whenever you can bowl at all ten pins. It keeps your speed and spin, and sets your board and angle. From each board it takes the angle whose dots end nearest the pocket, if that's within half a board, and of those lines it chooses the one that shows the least traffic. A tie goes to the board nearest yours, and then to the lower number. If no board will do, your line stays and the page says so. When the coach says that you have to move, it names this line.
+- **Fresh line**, or the F key, works whenever you can bowl at all ten pins. It keeps your speed and spin, and sets your board and angle. From each board it takes the angle whose dots end nearest the pocket, if that's within half a board, and of those lines it chooses the one that shows the least traffic. A tie goes to the board nearest yours, and then to the lower number. If no board will do, your line stays and the page says so.
+
+When the coach says that you have to move, it names the line that Fresh line would set, if that shows less traffic than the line of your last ball at ten pins would show now. Otherwise it says that no line to the pocket is fresher at this speed and spin, and to change one of them. Either sentence follows the speed and spin that you set, and neither shows if no board will do.
 
 ## The rules that it keeps
 
@@ -66,6 +68,7 @@ The proofs are about the game's rules, in site/src/rules/. Every rule in the tab
 | The coach's button aims where it says | Its figure and side are as in "Taking the coach's aim". After a ball at ten pins, the coach has an aim to offer unless the sum is too small or too large, the hook is too weak, or no angle will do. Its line has that ball's board, speed and spin. The dots end within half a board of where it says, and no angle on the slider ends nearer. Pressing it doesn't bowl, change the game or save one. | That it shows only while you can bowl at all ten pins, that a second press changes nothing, and that it covers nothing that you aim by |
 | Traffic is the average count of nearby balls | It's the average that "Finding boards that no ball has used" describes, and is never more than the number of balls. Each ball has one track, which has its bowler and the boards that it crossed. | That it counts just the balls that have finished, and in the review just the earlier ones |
 | Fresh line sets the least used line | It keeps your speed and spin, and its dots end within half a board of the pocket. Of the lines that it finds, it takes the one with the least traffic, and a tie goes to the nearest board and then the lower. It gives up only if it finds none, and a second press changes nothing. | That it finds the nearest angle from every board that has one, which slow/angles.stet checks for every pattern, board, speed and spin. That pressing it changes no game, and that the coach names the same line |
+| The coach never sends you to a line that's no fresher than the one it told you to leave | It names a board just when that line has less traffic, to one decimal, than the line to leave has now. Otherwise it says that no line is fresher. So it never names the line to leave. | That the line to leave is your last ball's at ten pins, that the sentence shows just when you have to move, and the angle and traffic that it gives |
 
 These rules are only tested:
 

@@ -150,6 +150,10 @@ pub fn suggestion(line: Line, bowled: Shot, pattern: Pattern, earlier: [Track]) 
     result == none_fresher
   }
 
+  if line.traffic >= line_traffic.on(Run.of(bowled, pattern.fresh()), pattern, earlier) {
+    return none_fresher
+  }
+
   aimed = angle(line.shot.angle).lower_ascii()
   "Fresh line is board {line.shot.board}, {aimed}, with traffic {decimal(line.traffic)}."
 }
