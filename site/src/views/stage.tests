@@ -264,3 +264,91 @@ test "the coach's button is in view, covers nothing that the player aims by, and
   expect readings(tab) == ["17", "2.72° right", "17 mph", "325 rpm left"]
   expect tab.is_visible(target) and tab.is_enabled("Bowl")
 }
+
+fn is_inside(box: BoundingBox, outer: BoundingBox) -> Bool {
+  (outer.x <= box.x and box.x + box.width <= outer.x + outer.width)
+    and (outer.y <= box.y and box.y + box.height <= outer.y + outer.height)
+}
+
+// The lane is wide enough, and what lies on it is whole, and clear of the rest and of the pins.
+fn expect_room_on_lane(tab: BrowserTab) {
+  stage = tab.bounding_box(css("#lane"))
+  expect stage.width >= 220.0
+  expect not tab.overflows_horizontally(css("html, aside, .stage figure, .traffic p, .offer"))
+  pins = pin.all.map(number => {
+    head = box_around(stage, pin.spot(number), 12.5, 2.5)
+    BoundingBox { ..head, height: 3.0 * head.height }
+  })
+
+  overlays = tab.bounding_boxes(css(".stage figure, .traffic p, .offer"))
+  for at, box in overlays {
+    expect is_inside(box, stage) and not (pins + overlays[..at]).any(other => box.overlaps(other))
+  }
+
+  map = tab.bounding_box(css(".stage figure"))
+  expect tab.bounding_boxes(css(".stage figure > *")).all(part => is_inside(part, map))
+}
+
+// Each number is painted under the foul line, with nothing over it and a gap before the next.
+fn expect_clear_numbers(tab: BrowserTab) {
+  stage = tab.bounding_box(css("#lane"))
+  camera = Camera(stage.width, stage.height, 0.0)
+  (line, pitch) = (camera.see(Vector {}), 5.0 * lane.board_width * camera.see(Vector {}).scale)
+  room = stage.height - line.y
+  middle = line.y + min(room - 5.0, 14.0)
+  for board in all_numbers {
+    x = camera.see(Vector { x: lane.x_of(F64(board)) }).x
+    expect has_ink_near(tab, x, middle)
+    for rise in -3..=3 {
+      expect tab.color_at(css("#lane"), x + pitch / 2.0, middle + F64(rise)).g < 110
+    }
+  }
+
+  half_row = 3.0 * pitch + min(pitch / 2.0, 9.0)
+  row = BoundingBox {
+    x: stage.x + line.x - half_row,
+    y: stage.y + line.y,
+    width: 2.0 * half_row,
+    height: room,
+  }
+
+  expect not tab.bounding_boxes(css(".stage figure, .traffic p, .offer"))
+    .any(box => box.overlaps(row))
+}
+
+test "a small window has the whole lane in view, and the controls can be reached" {
+  set_time_limit(120s)
+  (width, height) = each((412, 400), (360, 340), (427, 267), (320, 200))
+  tab = open_kept_on_touch_screen(11, width, height)
+  wait(300ms)
+  expect tab.is_visible("Coach: aim 4 boards right")
+  expect_room_on_lane(tab)
+  expect_clear_numbers(tab)
+  window = BoundingBox { x: 0.0, y: 0.0, width: F64(width), height: F64(height) }
+  expect is_inside(tab.bounding_box(css("#lane")), window)
+
+  // A finger on the lane aims, so there has to be somewhere else to scroll by.
+  expect tab.bounding_box(css("#lane")).height <= F64(height) - 44.0
+  for slider in ["Board", "Angle", "Speed", "Spin"] { tab.tap(slider) }
+  expect readings(tab) == ["20", "Straight", "17 mph", "None"]
+  tab.tap("Bowl")
+  expect is_inside(tab.bounding_box("Skip"), tab.bounding_box(css("#lane")))
+}
+
+test "a window that has room for the lane keeps its layout" {
+  (width, height, expected) = each(
+    (667, 375, "8 364 651 86, 8 45 320 311, 339 45 320 201"),
+    (375, 667, "8 40 359 86, 8 134 359 272, 8 414 359 201"),
+    (1280, 800, "16 53 1248 108, 16 172 917 612, 944 172 320 340"),
+    (568, 320, "8 309 552 86, 8 45 221 256, 240 45 320 201"),
+    (360, 361, "8 40 344 86, 8 134 344 192, 8 334 344 201"),
+  )
+
+  tab = open_kept(11)
+  tab.resize(width, height)
+  places = tab.bounding_boxes(css(".scoreboard, #lane, .controls")).map(box => {
+    [box.x, box.y, box.width, box.height].map(it => it.to_fixed(0)).join(" ")
+  })
+
+  expect places.join(", ") == expected
+}
