@@ -1,8 +1,9 @@
+import random
 import test_tabs { BoundingBox, BrowserTab, TestColor, becomes_true, css, role, wait }
 import /site/src/draw/camera { Camera }
 import /site/src/helpers {
   are_tracks_on, bowl, game_after, kept_game, open_alley, open_kept, open_kept_on_touch_screen,
-  readings, open_saved, set_shot, shown_traffic,
+  readings, open_saved, open_stored, set_shot, shown_traffic,
 }
 import /site/src/rules/ball { Run, radius }
 import /site/src/rules/lane
@@ -351,4 +352,39 @@ test "a window that has room for the lane keeps its layout" {
   })
 
   expect places.join(", ") == expected
+}
+
+// The smallest windows, those on each side of a change of layout, and some that are drawn.
+fn windows() -> List<(Int, Int)> {
+  var sizes = List<(Int, Int)>(), rng = random.new(1)
+  for width in [320, 432, 501, 567, 568, 760, 761, 1000, 1001] {
+    for height in [200, 215, 260, 320, 500, 501] { sizes.push((width, height)) }
+  }
+
+  for (wider, taller) in [(450, 100), (450, 500), (1600, 1200)] {
+    for _ in 0..10 {
+      sizes.push((320 + rng.below(wider), 200 + rng.below(taller)))
+    }
+  }
+
+  sizes
+}
+
+test "every window of at least 320 by 200 has room for the lane and all that's on it" {
+  set_time_limit(180s)
+
+  // These have the coach's button, traffic of two digits, and the notice that takes the lane's
+  // room.
+  tab = match each("button", "traffic", "notice") {
+    "button" => open_kept(11)
+    "traffic" => open_kept(18)
+    else => open_stored("not json")
+  }
+
+  for (width, height) in windows() {
+    tab.resize(width, height)
+    wait(300ms)
+    expect_room_on_lane(tab)
+    expect_clear_numbers(tab)
+  }
 }
