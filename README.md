@@ -78,6 +78,7 @@ These rules are only tested:
 - Scrolling never changes your line.
 - Space never presses a button again because you clicked or tapped it, or closed its dialog.
 - A board's number is never drawn on another board.
+- In any window of at least 320 by 200, the lane is at least 220 pixels wide. The pin map, the traffic and the coach's button are whole, and clear of each other and of the pins, and no board's number overlaps another. You may have to scroll down to the controls, but never sideways.
 
 One proof is about the page: that pressing the coach's button leaves the game alone. It's in session.stet, and relies on Stet's experimental model of a page. Places and friction are proved to within a billionth, for rounding. A ball after the game is over, or a count of more pins than stand, is refused by a check at run time wherever the compiler can't rule it out.
 
@@ -123,7 +124,8 @@ The tests hold the last column to a third of the games, and the games won on Hou
 - The coach allows for the next ball drifting a little more. If that comes to 6 or more whole boards, either way, it names no figure, and says that the line is worn out and to move. Under 6, it also says to move if no angle would take the dots there.
 - The coach's half board rounds up in size, so 2.5 boards is 3 to either side. A first ball that fells nothing counts as your last ball at ten pins, so the button goes by it for the second.
 - The coach's button is under the traffic, beside the pins. It stays after a press, and whatever line you set.
-- The boards' numbers are fixed under the foul line, and leave the picture with it as the camera follows a ball.
+- The boards' numbers are fixed under the foul line, and leave the picture with it as the camera follows a ball. On a short lane they're smaller, and so is the pin map.
+- The controls go under the lane in an upright window up to 1000 pixels wide, and in any window under 568. A finger on the lane aims, so the lane always leaves some of the window to scroll by.
 - Traffic compares whole boards: the one that each ball was on at each foot, which is also the track along which it moves the oil.
 - A ball has a track and counts as traffic as soon as it's on the card, so one that was rolling counts after a reload, as if you'd skipped it.
 - Fresh line and the coach's button try the angles that the slider can set, which are 0.02° apart. The dots end level with the head pin, and the pocket is board 17.7, or 22.3 for spin to the right.

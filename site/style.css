@@ -54,7 +54,7 @@ h1 em {
 .play {
   display: grid;
   flex: 1;
-  grid-template-columns: minmax(0, 1fr) 20rem;
+  grid-template-columns: minmax(220px, 1fr) minmax(0, 20rem);
   gap: 0.7rem;
 }
 
@@ -65,7 +65,11 @@ h1 em {
   gap: 0.35rem;
 }
 
-.lane-column > .stage { flex: 1 }
+/* Any shorter, and the boards' numbers would be too small to read. */
+.lane-column > .stage {
+  flex: 1;
+  min-height: 9rem;
+}
 
 .lane-column > .alert {
   margin: 0;
@@ -93,22 +97,26 @@ dialog:has(.help) { width: 36rem }
   }
 }
 
-@media (max-width: 1000px) and (orientation: portrait) {
-  .play {
-    /* On a short phone, the lane gives up some of its height to keep the buttons in view. */
-    grid-template: max(clamp(12rem, 100dvh - 21.5rem, 17rem), 100dvh - 25rem) auto / minmax(0, 1fr);
-    gap: 0.5rem;
-  }
-
-  .play > aside { contain: none }
-}
-
 /* On a phone that's held sideways, the lane fills the screen and the scores go below it. */
 @media (max-height: 500px) and (orientation: landscape) {
   .play {
     flex: none;
-    height: calc(100dvh - 4rem);
+    grid-template-rows: minmax(calc(100dvh - 4rem), min-content);
   }
 
   .alley:has(.play) > .scoreboard { order: 1 }
+}
+
+/* The controls go under the lane in an upright window, or if they'd leave it under 220 pixels. */
+@media (max-width: 1000px) and (orientation: portrait), (width < calc(220px + 21.7rem)) {
+  .play {
+    /* On a short phone, the lane gives up some of its height to keep the buttons in view. */
+    --wanted: max(clamp(12rem, 100dvh - 21.5rem, 17rem), 100dvh - 25rem);
+
+    /* A finger on the lane aims, so it leaves some of the window to scroll by. */
+    grid-template: minmax(min(var(--wanted), 100dvh - 4rem), min-content) auto / minmax(0, 1fr);
+    gap: 0.5rem;
+  }
+
+  .play > aside { contain: none }
 }

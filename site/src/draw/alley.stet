@@ -174,12 +174,19 @@ pub fn paint_approach(pen: CanvasRenderingContext2D, camera: Camera) {
   pen.fill_rect(line.x - half_width * line.scale, line.y, 2.0 * half_width * line.scale, 2)
 
   pen.fill_style = "#b9b3cc"
-  pen.font = "600 12px system-ui, sans-serif"
+  pen.font = "600 {number_size(camera)}px system-ui, sans-serif"
   pen.text_align = :center
   for board in 5..=35 by 5 {
     place = number_place(camera, board)
     pen.fill_text("{board}", place.x, place.y)
   }
+}
+
+// The size of the boards' numbers in pixels, which is smaller where they'd run together. Two digits
+// of a wide font take 1.4 times their size.
+fn number_size(camera: Camera) -> F64 {
+  pitch = 5.0 * lane.board_width * Camera(camera.width, camera.height, 0.0).see(Vector {}).scale
+  min(12.0, pitch / 1.6)
 }
 
 // The middle of the baseline of a board's number, which keeps its distance under the foul line.

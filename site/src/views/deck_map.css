@@ -1,7 +1,10 @@
 figure {
   position: absolute;
   inset: auto auto 0.75rem 0.75rem;
+  display: flex;
+  flex-direction: column;
   width: clamp(5.5rem, 28cqh, 10.5rem);
+  max-height: calc(100% - 0.85rem);
   margin: 0;
   padding: 0.4rem;
   border: 1px solid var(--border);
@@ -10,9 +13,10 @@ figure {
   pointer-events: none;
 }
 
+/* It shrinks if the stage is too short for the whole map. */
 svg {
-  display: block;
   width: 100%;
+  min-height: 0;
 }
 
 .deck { fill: #262a4a }
@@ -60,6 +64,7 @@ figcaption b {
     inset: 0.4rem auto auto 0.4rem;
     width: 25cqw;
     max-width: 9.5rem;
+    max-height: calc(100% - 0.5rem);
     padding: 0.2rem;
   }
 

@@ -36,6 +36,11 @@ canvas.aimable {
   font-weight: 700;
 }
 
+/* On the smallest stage, this keeps it above the pins. */
+@container stage (width < 16.5rem) and (height < 9.6rem) {
+  .traffic { line-height: 1 }
+}
+
 /* At this width it stays beside the pins, and clear even of dots that run down the gutter. */
 .offer {
   max-width: calc(26cqw - 0.4rem);
