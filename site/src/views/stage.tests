@@ -388,3 +388,40 @@ test "every window of at least 320 by 200 has room for the lane and all that's o
     expect_clear_numbers(tab)
   }
 }
+
+// Expects a whole dot level with the head pin, within a quarter of a board of the pin map's figure.
+fn expect_last_dot_at_figure(tab: BrowserTab) {
+  figure = tab.texts(css("figcaption b"))[0].strip_prefix("board ")?.to_float()
+    else panic("the dots reach the gutter")
+
+  box = tab.bounding_box(css("#lane"))
+  place = Vector { x: lane.x_of(figure), y: lane.head_pin_y }
+  wanted = Camera(box.width, box.height, 0.0).see(place)
+  var dark = List<Vector>()
+  for across in -3..=3 {
+    for down in -3..=3 {
+      pixel = Vector {
+        x: wanted.x.floor() + F64(across) + 0.5,
+        y: wanted.y.floor() + F64(down) + 0.5,
+      }
+
+      color = tab.color_at(css("#lane"), pixel.x.floor(), pixel.y.floor())
+      if color.r < 70 and color.b > color.r + 25 { dark.push(pixel) }
+    }
+  }
+
+  // A dot is 4 pixels across.
+  expect dark.size >= 7
+  (x, y) = (dark.sum(it => it.x) / F64(dark.size), dark.sum(it => it.y) / F64(dark.size))
+  expect x.is_near(wanted.x, 0.25 * lane.board_width * wanted.scale) and y.is_near(wanted.y, 0.75)
+}
+
+test "after the coach's button, the last dot is where the pin map says" {
+  tab = open_kept(7)
+  if each(false, true) { tab.press("t") }
+  tab.press("c")
+  wait(300ms)
+  expect readings(tab) == ["17", "2.54° right", "17 mph", "325 rpm left"]
+  expect tab.texts(css("figcaption b")) == ["board 15.6"]
+  expect_last_dot_at_figure(tab)
+}
