@@ -5,6 +5,7 @@ import ./draw/sphere { Sphere }
 import ./rules/ball { Ball, Run }
 import ./rules/deck { Deck }
 import ./rules/game { Delivery, Film }
+import ./rules/lane
 import ./rules/vector { Vector }
 
 // At its real rate, the ball's spin would blur from one frame to the next.
@@ -84,5 +85,11 @@ pub fn Playback.noises(self, from: Int, to: Int) -> Noises {
 
 // A run as a line on the lane, up to the head pin.
 pub fn line_of(run: Run) -> List<Vector> {
+  // It ends level with the head pin, on the board that the pin map and the coach go by.
+  claim result.last() is some(end) and end.y == lane.head_pin_y
+  claim if result.last() is some(end) and run.entry_board() is some(board) {
+    identical(lane.board_at(end.x), board)
+  }
+
   run.balls[..run.tick_at(deck.arrival_y)].map(it => it.position)
 }

@@ -5,6 +5,7 @@ import /site/src/helpers {
   are_tracks_on, bowl, game_after, kept_game, open_alley, open_kept, open_kept_on_touch_screen,
   readings, open_saved, open_stored, set_shot, shown_traffic,
 }
+import /site/src/rules/aim
 import /site/src/rules/ball { Run, radius }
 import /site/src/rules/lane
 import /site/src/rules/pin
@@ -424,4 +425,26 @@ test "after the coach's button, the last dot is where the pin map says" {
   expect readings(tab) == ["17", "2.54° right", "17 mph", "325 rpm left"]
   expect tab.texts(css("figcaption b")) == ["board 15.6"]
   expect_last_dot_at_figure(tab)
+}
+
+test "whatever the line, its last dot shows where the pin map says, even at a pin's foot" {
+  set_time_limit(120s)
+  tab = open_kept(7)
+  if each(false, true) { tab.press("t") }
+  var rng = random.new(1), tried = 0
+  while tried < 20 {
+    style = shot.straight_ball.nudged(
+      board: rng.below(39) - 19,
+      speed: rng.below(11) - 6,
+      spin: 25 * (rng.below(41) - 20),
+    )
+
+    // The first ends under the head pin, and the rest from one edge of the lane to the other.
+    board = if tried == 0 { 20.0 } else { F64(2 * tried) }
+    line = aim.at_board(board, style, kept_game(0).oil) else continue
+    set_shot(tab, line.board, line.angle, line.speed, line.spin)
+    wait(300ms)
+    expect_last_dot_at_figure(tab)
+    tried += 1
+  }
 }
