@@ -17,7 +17,7 @@ Choose a board, an angle, a speed and a spin, and press **Bowl**. Use the slider
 
 The more spin a ball has for its speed, the harder it drives through the pins, and the more it feels the oil. One with no spin goes straight and picks up spares, but the pins knock it aside, so it seldom strikes.
 
-The dotted line shows where your shot would go on *fresh* oil, so the gap between it and your ball is your only clue to what has changed. After the game, each frame has an oil map. It shows where each ball went, where it would have gone, whose balls dried its track, and how much of its drift came from drying and how much from smears.
+The dotted line shows where your shot would go on *fresh* oil, so the gap between it and your ball is your only clue to what has changed. Unless it reaches the gutter, its last dot is level with the head pin, on the board that the pin map gives. After the game, each frame has an oil map. It shows where each ball went, where it would have gone, whose balls dried its track, and how much of its drift came from drying and how much from smears.
 
 **New game** offers three rivals and three patterns of oil.
 
@@ -48,7 +48,7 @@ When the coach says that you have to move, it names the line that Fresh line wou
 
 ## The rules that it keeps
 
-The proofs are about the game's rules, in site/src/rules/. Every rule in the table also relies on three things that are only tested:
+The proofs are about the game's rules, in site/src/rules/, and the line of dots, in site/src/playback.stet. Every rule in the table also relies on three things that are only tested:
 
 - **The page.** It passes your shot and the current game to the rules, takes the turns, shows the answers, and sets the line that a button chose.
 - **Measuring a path.** This finds where a ball or the dots are at each foot, which board they end on, how far a ball drifted, and which board is the pocket.
@@ -69,6 +69,7 @@ The proofs are about the game's rules, in site/src/rules/. Every rule in the tab
 | Traffic is the average count of nearby balls | It's the average that "Finding boards that no ball has used" describes, and is never more than the number of balls. Each ball has one track, which has its bowler and the boards that it crossed. | That it counts just the balls that have finished, and in the review just the earlier ones |
 | Fresh line sets the least used line | It keeps your speed and spin, and its dots end within half a board of the pocket. Of the lines that it finds, it takes the one with the least traffic, and a tie goes to the nearest board and then the lower. It gives up only if it finds none, and a second press changes nothing. | That it finds the nearest angle from every board that has one, which slow/angles.stet checks for every pattern, board, speed and spin. That pressing it changes no game, and that the coach names the same line |
 | The coach never sends you to a line that's no fresher than the one it told you to leave | It names a board just when that line has less traffic, to one decimal, than the line to leave has now. Otherwise it says that no line is fresher. So it never names the line to leave. | That the line to leave is your last ball's at ten pins, that the sentence shows just when you have to move, and the angle and traffic that it gives |
+| The dots end where the pin map says | The line that they're drawn along ends level with the head pin. Unless it's in the gutter there, it ends on the very board that the pin map and the coach go by. | That a dot is painted at that end, within a quarter of a board of the figure, and that no pin hides it while you aim |
 
 These rules are only tested:
 

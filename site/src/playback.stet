@@ -86,10 +86,11 @@ pub fn Playback.noises(self, from: Int, to: Int) -> Noises {
 // A run as a line on the lane, up to the head pin.
 pub fn line_of(run: Run) -> List<Vector> {
   // It ends level with the head pin, on the board that the pin map and the coach go by.
-  claim result.last() is some(end) and end.y == lane.head_pin_y
-  claim if result.last() is some(end) and run.entry_board() is some(board) {
-    identical(lane.board_at(end.x), board)
+  claim result.last() is some(last) and last.y == lane.head_pin_y
+  claim if result.last() is some(last) and run.entry_board() is some(board) {
+    identical(lane.board_at(last.x), board)
   }
 
-  run.balls[..run.tick_at(deck.arrival_y)].map(it => it.position)
+  end = Vector { x: run.x_at(lane.head_pin_y), y: lane.head_pin_y }
+  run.balls[..run.tick_at(lane.head_pin_y)].map(it => it.position) + [end]
 }

@@ -40,17 +40,22 @@ pub fn Scene.paint(self, surface: Surface, zoom: F64, tracks: [Track]) {
   pen.global_alpha = 1
 
   paint_line(pen, camera, @trail, @trail_color)
-
-  // A pale rim sets each dot off from the tracks beneath it.
-  if not tracks.is_empty() {
-    paint_line(pen, camera, @guide, "#fffdf6", width: 7.5, is_dotted: true)
-  }
-
-  paint_line(pen, camera, @guide, "#22305c", is_dotted: true)
+  paint_dots(pen, camera, @guide, has_rims: not tracks.is_empty())
   pen.global_alpha = 0.16
   @paint_pieces(pen, camera, mirror: -1.0)
   pen.global_alpha = 1
   @paint_pieces(pen, camera, mirror: 1.0)
+
+  // The player aims by the last dot, so until the ball leaves, no pin may hide it.
+  if @trail.is_empty() {
+    paint_dots(pen, camera, @guide[max(@guide.size - 3, 0)..], has_rims: not tracks.is_empty())
+  }
+}
+
+// A pale rim sets each dot off from the tracks beneath it.
+fn paint_dots(pen: CanvasRenderingContext2D, camera: Camera, places: [Vector], has_rims: Bool) {
+  if has_rims { paint_line(pen, camera, places, "#fffdf6", width: 7.5, is_dotted: true) }
+  paint_line(pen, camera, places, "#22305c", is_dotted: true)
 }
 
 // Paints from the back, so that what's near hides what's far.
@@ -73,7 +78,8 @@ fn paint_line(
   pen.save()
   pen.begin_path()
 
-  // A line that's drawn from its far end keeps its dots still while the camera moves.
+  // A line that's drawn from its far end has a dot just there, and keeps its dots still while the
+  // camera moves.
   for place in reverse places {
     if place.y < camera.nearest_y() { break }
     point = camera.see(place)
