@@ -7,10 +7,6 @@ Ten frames of bowling against a computer rival, on a lane whose invisible oil is
 
 It's written in Stet, whose pages are experimental. It needs Node 22.15 or later to build and Chromium to test, and has been tried only in Chromium.
 
-## Open questions
-
-- Should the coach's button offer 6 or more boards? Its ticket gives no upper limit, but the coach must never say to aim that far, since such balls seldom strike. That rule is kept, so there's no button when the coach's panel calls the line worn out.
-
 ## How to play
 
 Choose a board, an angle, a speed and a spin, and press **Bowl**. Use the sliders, or drag the ball and then drag down the lane to aim. **How to play** lists the keys.
