@@ -54,7 +54,10 @@ pub fn Scene.paint(self, surface: Surface, zoom: F64, tracks: [Track]) {
 
 // A pale rim sets each dot off from the tracks beneath it.
 fn paint_dots(pen: CanvasRenderingContext2D, camera: Camera, places: [Vector], has_rims: Bool) {
-  if has_rims { paint_line(pen, camera, places, "#fffdf6", width: 7.5, is_dotted: true) }
+  if has_rims {
+    paint_line(pen, camera, places, "#fffdf6", width: 7.5, is_dotted: true)
+  }
+
   paint_line(pen, camera, places, "#22305c", is_dotted: true)
 }
 
