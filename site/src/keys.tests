@@ -56,6 +56,16 @@ test "T turns Tracks over once however long it's held, even while a ball rolls" 
   expect not are_tracks_on(tab) and tab.is_disabled("Bowl")
 }
 
+test "the game's keys change nothing in the review, on the page or in the save" {
+  tab = open_kept(33)
+  (shown, stored) = (tab.screen(), tab.stored(:local, storage_key))
+  for key in ["t", "f", "c", "d", "space"] {
+    tab.press(key)
+    wait(1s)
+    expect tab.screen() == shown and tab.stored(:local, storage_key) == stored
+  }
+}
+
 // The shots that have been bowled since the kept game's first 11.
 fn new_shots(tab: BrowserTab) -> List<Shot> {
   saved = stored_game(tab) else panic("no game is saved")

@@ -1,7 +1,7 @@
 import test_tabs { BrowserTab, becomes_true, css, wait }
 import ./helpers {
-  game_after, marks, open_alley, open_saved, open_stored, readings, running_totals, set_shot,
-  says_game_was_lost, storage_key, stored_game,
+  game_after, kept_game, marks, open_alley, open_kept, open_saved, open_stored, readings,
+  running_totals, set_shot, says_game_was_lost, storage_key, stored_game,
 }
 
 with test_tabs
@@ -350,6 +350,18 @@ test "a new game in the middle of a ball leaves nothing of the old one" {
   }
 }
 
+test "a new game starts both of the player's lines afresh" {
+  tab = open_kept(8)
+  expect tab.is_visible("Pick up the 3-6-7")
+  set_shot(tab, 30, 100, 20, -100)
+  for button in ["New game", "Oil the lane"] { tab.click(button) }
+  expect readings(tab) == ["17", "2.36° right", "17 mph", "325 rpm left"]
+  set_shot(tab, 1, 0, 12, 0)
+  helpers.bowl(tab)
+  expect tab.has_text(css(".controls h2"), "Pick up the")
+  expect readings(tab) == ["20", "Straight", "18 mph", "None"]
+}
+
 test "canceling a new game changes nothing" {
   tab = open_saved(one_pin_a_frame(4), :dot)
   tab.click("New game")
@@ -368,4 +380,22 @@ test "the best score only goes up, and outlasts the game" {
   expect not tab.is_visible("This ends the game that you're playing.")
   tab.click("Oil the lane")
   expect tab.is_enabled("Bowl") and tab.is_visible(after)
+}
+
+test "a whole game of balls that are bowled as they're set has the marks that its seed gives" {
+  set_time_limit(120s)
+  (opponent, yours, theirs, verdict) = each(
+    (
+      Rival.dot,
+      "X X X 9– 7– 7– 81 8– 9– 9/7",
+      "8/ 71 8– X 62 62 8/ 5/ 71 9/7",
+      "You win, 144 to 124",
+    ),
+    (Rival.rex, "X 9– 9– X X X 8– 9/ 8/ 8/6", "9/ 9/ 9/ X X 8/ 9/ X X 7/7", "Rex wins, 209 to 173"),
+  )
+
+  tab = open_saved(kept_game(0), opponent)
+  while not tab.is_visible("Play again") { helpers.bowl(tab) }
+  expect marks(tab, "you").join(" ") == yours and marks(tab, "rival").join(" ") == theirs
+  expect tab.texts(css(".review h2")) == [verdict]
 }

@@ -82,6 +82,17 @@ test "the coach names the line that Fresh line would set, as the controls move" 
   }
 }
 
+test "late in a game, the coach names a fresh line for a hook either way, and F sets it" {
+  tab = open_kept(28)
+  expect shown_traffic(tab) == "Traffic: 16.1" and coach(tab)[1] == "Drifted 9.9 boards left"
+  expect coach(tab)[3..] == [worn_out, "Fresh line is board 10, 1.84° right, with traffic 0.0."]
+  tab.type("Speed", "20")
+  tab.type("Spin", "400")
+  expect coach(tab)[3..] == [worn_out, "Fresh line is board 23, 1.94° left, with traffic 0.0."]
+  tab.press("f")
+  expect readings(tab) == ["23", "1.94° left", "20 mph", "400 rpm right"]
+}
+
 test "the coach names no line if no board will do, while a ball rolls, or at a spare" {
   tab = open_kept(18)
   set_shot(tab, 17, 236, 12, -500)

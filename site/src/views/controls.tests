@@ -88,6 +88,14 @@ test "Fresh line takes the nearest of the least used boards, and the lower of tw
   expect readings(tab).join(", ") == expected and shown_traffic(tab) == "Traffic: 0.0"
 }
 
+test "Fresh line takes the nearest angle for a hook that the quickest search aims less well" {
+  tab = open_alley()
+  set_shot(tab, 33, 220, 22, 400)
+  tab.press("f")
+  expect readings(tab) == ["33", "0.98° left", "22 mph", "400 rpm right"]
+  expect tab.texts(css("figcaption b")) == ["board 22.3"] and shown_traffic(tab) == "Traffic: 0.0"
+}
+
 test "Fresh line goes by traffic as it's shown, and a second press changes nothing" {
   tab = open_kept(15)
   for _ in 0..2 {

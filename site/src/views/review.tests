@@ -154,3 +154,21 @@ test "the chosen ball has the traffic that its shot had just before it was bowle
   tab.click(css(".balls li:last-child button"))
   expect tab.texts(css(".chosen .who")) == ["Vera"] and shown_traffic(tab) == "Traffic: 1.0"
 }
+
+test "the rival's last ball has its shot, its traffic and both causes of its drift" {
+  tab = open_kept(33)
+  choose_frame(tab, 10)
+  tab.click(css(".balls li:last-child button"))
+  said = tab.texts(css(".why p"))
+  expect tab.texts(css(".chosen .who")) == ["Vera"]
+  expect said[..3] == [
+    "Board 23 · 3.11° right · 17 mph · 325 rpm left",
+    "Traffic: 10.5",
+    "It reached board 16.9, where fresh oil would have taken it to board 14.3.",
+  ]
+
+  expect said[4..6] == [
+    "The drier boards gripped it sooner, and moved it 4.6 boards left.",
+    "Oil smeared down the lane made it skid, and moved it 2.0 boards right.",
+  ]
+}
