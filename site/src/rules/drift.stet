@@ -20,8 +20,10 @@ pub data Drift {
   percent_by_rival: Int,
 }
 
+pub fn would_be_noticed(tenths: Int) -> Bool { tenths.abs() >= least_noticed }
+
 pub fn Drift.tenths(self) -> Int { @from_drying + @from_smearing }
-pub fn Drift.is_noticeable(self) -> Bool { @tenths().abs() >= least_noticed }
+pub fn Drift.is_noticeable(self) -> Bool { would_be_noticed(@tenths()) }
 
 // `number` is the ball's position among the game's deliveries.
 pub fn Drift.of(game: Game, number: Size) -> Drift {

@@ -1,17 +1,9 @@
-// How shots and their results are put into words.
-import ./aim
-import ./ball { Run }
-import ./coaching { Offer }
+// How shots, their results and the coach's decisions are put into words.
+import ./coaching { Advice, Move, Offer }
 import ./drift { Drift }
-import ./fresh_line { Line }
 import ./game { Delivery }
-import ./lane { Board }
-import ./oil { Oil }
-import ./pattern { Pattern }
 import ./pin
 import ./shot { Shot }
-import ./track { Track }
-import ./traffic as line_traffic
 
 pub fn side(is_left: Bool) -> Str {
   if is_left { "left" } else { "right" }
@@ -129,46 +121,9 @@ pub fn final_score(yours: Int, rivals: Int, rival: Str) -> Text {
   if yours > rivals { "You win, {yours} to {rivals}" } else { "{rival} wins, {rivals} to {yours}" }
 }
 
-const worn_out =
-  "This line is worn out. Move to boards that no ball has used, and aim the dots at the pocket."
-
-const out_of_reach = "This line can't be aimed far enough"
-
-// Whether a piece of advice leaves the player no choice but to move.
-pub fn calls_for_a_move(said: Str) -> Bool { said == worn_out or said.starts_with(out_of_reach) }
-
-const none_fresher = "No line to the pocket is fresher at this speed and spin. Change one of them, and press Fresh line."
-
-// Where to go, for a player who's told to leave the line that they `bowled`. `line` is what Fresh
-// line would set.
-pub fn suggestion(line: Line, bowled: Shot, pattern: Pattern, earlier: [Track]) -> Text {
-  // A line is named just when it has less traffic than the one to leave would show now.
-  spec to_beat = line_traffic.on(Run.of(bowled, pattern.fresh()), pattern, earlier)
-  claim if line.traffic < to_beat {
-    result.starts_with("Fresh line is board {line.shot.board}, ")
-  } else {
-    result == none_fresher
-  }
-
-  if line.traffic >= line_traffic.on(Run.of(bowled, pattern.fresh()), pattern, earlier) {
-    return none_fresher
-  }
-
-  aimed = angle(line.shot.angle).lower_ascii()
-  "Fresh line is board {line.shot.board}, {aimed}, with traffic {decimal(line.traffic)}."
-}
-
-// The coach never sends the player back to the line that they were told to leave.
-pub proof fn the_line_to_leave_is_never_named(
-  bowled: Shot,
-  board: Board,
-  pattern: Pattern,
-  earlier: [Track],
-) {
-  spec lines = fresh_line.candidates(bowled.speed, bowled.spin, pattern, earlier)
-  claim if fresh_line.least_used(lines, board) is some(line) and line.shot == bowled {
-    if suggestion(line, bowled, pattern, earlier) returns said { said == none_fresher }
-  }
+// A number of boards, positive to the left.
+fn boards_aside(count: Int) -> Text {
+  "{count.abs().with_noun("board", "boards")} {side(count > 0)}"
 }
 
 pub fn coach_button(offer: Offer) -> Text {
@@ -180,11 +135,14 @@ pub fn coach_button(offer: Offer) -> Text {
         == if count == 1 { "Coach: aim 1 board {way}" } else { "Coach: aim {count} boards {way}" }
   }
 
-  "Coach: aim {offer.boards.abs().with_noun("board", "boards")} {side(offer.boards > 0)}"
+  "Coach: aim {boards_aside(offer.boards)}"
 }
 
-// What to try with the next strike ball. The dots show its line on `fresh` oil.
-pub fn advice(drift: Drift, bowled: Shot, fresh: Oil) -> Text {
+const worn_out =
+  "This line is worn out. Move to boards that no ball has used, and aim the dots at the pocket."
+
+// What to try with the next strike ball, after the one that was `bowled`.
+pub fn advice(decided: Advice, bowled: Shot) -> Text {
   // The player is never told to aim 6 or more boards from the pocket.
   claim if result.starts_with("For a strike") {
     any count in 1..6 {
@@ -192,28 +150,27 @@ pub fn advice(drift: Drift, bowled: Shot, fresh: Oil) -> Text {
     }
   }
 
-  // With the drift to come, these are the drifts that round to 6 boards or more.
-  spec overhook = if bowled.spin < 0 { drift.tenths() } else { -drift.tenths() }
-  claim (result == worn_out) == (bowled.drives() and (overhook >= 47 or overhook <= -63))
+  claim (result == worn_out) == (decided is :worn_out)
 
-  if bowled.spin.abs() < 150 and not drift.is_noticeable() {
-    return "A straighter ball hardly feels the oil, but a hook strikes more often."
+  match decided {
+    :too_straight => "A straighter ball hardly feels the oil, but a hook strikes more often."
+    :too_weak => "The pins knock aside a ball with so little spin for its speed. A stronger hook strikes more often."
+    :aim_at_pocket => "The pocket for this hook is near board {bowled.pocket().to_fixed(1)}."
+    :aim_off(offer) => "For a strike, aim the dots about {boards_aside(offer.boards)} of the pocket, since the lane is still drying. Or move to boards that no ball has used."
+    :out_of_reach(wanted) => "This line can't be aimed far enough {side(wanted > 0)} to allow for the drift. Move to boards that no ball has used."
+    :worn_out => worn_out
+  }
+}
+
+const none_fresher = "No line to the pocket is fresher at this speed and spin. Change one of them, and press Fresh line."
+
+pub fn where_to_move(move: Move) -> Text {
+  claim match move {
+    :to(line) => result.starts_with("Fresh line is board {line.shot.board}, ")
+    :none_fresher => result == none_fresher
   }
 
-  if not bowled.drives() {
-    return "The pins knock aside a ball with so little spin for its speed. A stronger hook strikes more often."
-  }
-
-  allowance = coaching.allowance(drift.tenths(), bowled.spin)
-  if allowance == 0 {
-    return "The pocket for this hook is near board {bowled.pocket().to_fixed(1)}."
-  }
-
-  if allowance.abs() >= coaching.worn_out_allowance { return worn_out }
-  way = side(allowance > 0)
-  if aim.at_board(bowled.pocket() + F64(allowance), bowled, fresh) is none {
-    return "{out_of_reach} {way} to allow for the drift. Move to boards that no ball has used."
-  }
-
-  "For a strike, aim the dots about {allowance.abs().with_noun("board", "boards")} {way} of the pocket, since the lane is still drying. Or move to boards that no ball has used."
+  :to(line) = move else return none_fresher
+  aimed = angle(line.shot.angle).lower_ascii()
+  "Fresh line is board {line.shot.board}, {aimed}, with traffic {decimal(line.traffic)}."
 }

@@ -1,4 +1,5 @@
 // What the player's last strike ball did, which is their only clue to the oil during a game.
+import /site/src/rules/coaching
 import /site/src/rules/drift { Drift }
 import /site/src/rules/game { Delivery }
 import /site/src/rules/shot { Shot }
@@ -22,18 +23,19 @@ pub view Coach() {
 }
 
 view LastBall(delivery: Delivery, drift: Drift) {
-  advice = words.advice(drift, delivery.shot, session.fresh_oil)
+  advice = coaching.advice_after(delivery.shot, drift.tenths(), session.fresh_oil)
 
   <small>"Frame {delivery.frame + 1}: {words.outcome_and_leave(delivery)}"</small>
   <h2 class.drifted={drift.is_noticeable()}>{words.verdict(drift)}</h2>
   <p>{words.observation(drift)}</p>
-  <p class="advice">{advice}</p>
-  if words.calls_for_a_move(advice) { <Suggestion bowled={delivery.shot}/> }
+  <p class="advice">{words.advice(advice, delivery.shot)}</p>
+  if advice.calls_for_a_move() { <WhereToMove bowled={delivery.shot}/> }
 }
 
 // It follows the controls, so it's a view of its own, and a drag doesn't work out the advice again.
-view Suggestion(bowled: Shot) {
+view WhereToMove(bowled: Shot) {
   line = session.suggestion else return
+  move = coaching.move_from(bowled, line, session.game.pattern, session.tracks)
 
-  <p class="advice">{words.suggestion(line, bowled, session.game.pattern, session.tracks)}</p>
+  <p class="advice">{words.where_to_move(move)}</p>
 }
