@@ -28,7 +28,7 @@ fn main() -> u8 {
     (fresh, stances) = (pattern.fresh(), every_stance())
     wrong = parallel.filter(
       stances,
-      it => aim.at_pocket(it, fresh) != trials.best_of_every_angle(it, fresh),
+      it => aim.refined_at_pocket(it, fresh) != trials.best_of_every_angle(it, fresh),
     )
     Console.print("{pattern.label}, aimed at the wrong angle: {wrong.size} of {stances.size}")
     for stance in wrong { Console.print("  {words.shot_line(stance)}") }

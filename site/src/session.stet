@@ -159,7 +159,7 @@ pub fn take_offer() {
 }
 
 // Turns the line so that its guide passes through a place.
-pub fn aim_at(place: Vector) { set_line(aim.through(place, @line, @fresh_oil)) }
+pub fn aim_at(place: Vector) { set_line(aim.quickly_through(place, @line, @fresh_oil)) }
 
 pub fn bowl() {
   if not @can_bowl { return }

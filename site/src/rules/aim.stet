@@ -1,59 +1,18 @@
-// Finds the angle that sends a shot through a chosen place.
+// Turns a shot to the angle that sends it somewhere, and leaves its board, speed and spin alone.
+//
+// To aim at a board, start with `exactly_at`, the one that's proved to find the nearest angle. The
+// others are for callers that can't wait for its 401 rolls. They search by halves, in about a
+// dozen, and may stop short of the nearest angle: where the oil thins toward the gutter, a wider
+// angle can hook back farther. So putting one search in place of another changes answers.
 import ./ball { Run }
 import ./lane
 import ./oil { Oil }
 import ./shot { Angle, Shot, angle_step, widest_angle }
 import ./vector { Vector }
 
-// The same shot, at the angle that passes nearest to `target` on this oil.
-pub fn through(target: Vector, shot: Shot, oil: Oil) -> Shot {
-  // Turning a shot to the right moves its line to the right, so the search can go by halves.
-  var left = -widest_angle / angle_step, right = widest_angle / angle_step
-  while right - left > 1 {
-    middle = (left + right).floor_div(2)
-    if miss(turned(shot, middle), target, oil) < 0.0 { left = middle } else { right = middle }
-  }
-
-  (to_left, to_right) = (turned(shot, left), turned(shot, right))
-  is_left_nearer = miss(to_left, target, oil).abs() < miss(to_right, target, oil).abs()
-  if is_left_nearer { to_left } else { to_right }
-}
-
-// The same shot, turned to come within half a board of this one at the head pin. It's none if that
-// would take too much angle, or the gutter is in the way.
-pub fn at_board(board: F64, shot: Shot, oil: Oil) -> Shot? {
-  aimed = through(Vector { x: lane.x_of(board), y: lane.head_pin_y }, shot, oil)
-  reached = try Run.of(aimed, oil).entry_board()
-  if (reached - board).abs() <= 0.5 { aimed } else { none }
-}
-
-// The same shot, at the angle that ends nearest its pocket. It's none if that misses by more than
-// half a board.
-pub fn at_pocket(shot: Shot, oil: Oil) -> Shot? {
-  claim if result is some(aimed) { aimed == Shot { ..shot, angle: aimed.angle } }
-  claim if result is some(aimed) {
-    Run.of(aimed, oil).entry_board() is some(board) and (board - shot.pocket()).abs() <= 0.5
-  }
-
-  // Where the oil thins toward the gutter, a wider angle can hook back farther, so the search by
-  // halves may stop a few steps from the nearest. This goes on each way until the shot misses.
-  found = try at_board(shot.pocket(), shot, oil)
-  var best = found, least = try near_miss(found, shot.pocket(), oil)
-  for step in [-angle_step, angle_step] {
-    var tried = found
-    while Angle.of(tried.angle + step) is some(angle) {
-      tried.angle = angle
-      missed_by = near_miss(tried, shot.pocket(), oil) else break
-      if missed_by < least { (best, least) = (tried, missed_by) }
-    }
-  }
-
-  best
-}
-
-// The same shot, at the angle that ends nearest a board. It's none if every angle misses by more
-// than half a board. It tries them all, since a search by halves can go astray near the gutter.
-pub fn nearest_to(board: F64, shot: Shot, oil: Oil) -> Shot? {
+// Aims at a board, level with the head pin, by trying every angle on the slider. It's none if they
+// all miss by more than half a board.
+pub fn exactly_at(board: F64, shot: Shot, oil: Oil) -> Shot? {
   claim if result is some(aimed) {
     aimed == Shot { ..shot, angle: aimed.angle } and aimed.angle % 2 == 0
   }
@@ -89,6 +48,50 @@ pub fn nearest_to(board: F64, shot: Shot, oil: Oil) -> Shot? {
 
 pub spec fn ends_within(boards: F64, target: F64, shot: Shot, oil: Oil) -> Bool {
   Run.of(shot, oil).entry_board() is some(reached) and (reached - target).abs() <= boards
+}
+
+// Aims at any place on the lane, such as a pin. It always gives a shot, however far that misses.
+pub fn quickly_through(target: Vector, shot: Shot, oil: Oil) -> Shot {
+  // Turning a shot to the right moves its line to the right, so the search can go by halves.
+  var left = -widest_angle / angle_step, right = widest_angle / angle_step
+  while right - left > 1 {
+    middle = (left + right).floor_div(2)
+    if miss(turned(shot, middle), target, oil) < 0.0 { left = middle } else { right = middle }
+  }
+
+  (to_left, to_right) = (turned(shot, left), turned(shot, right))
+  is_left_nearer = miss(to_left, target, oil).abs() < miss(to_right, target, oil).abs()
+  if is_left_nearer { to_left } else { to_right }
+}
+
+// Aims at a board, level with the head pin. It's none if the angle that it finds misses by more
+// than half a board.
+pub fn quickly_at(board: F64, shot: Shot, oil: Oil) -> Shot? {
+  aimed = quickly_through(lane.entry_place(board), shot, oil)
+  if near_miss(aimed, board, oil) is none { none } else { aimed }
+}
+
+// `quickly_at` for the shot's pocket, which then tries the angles on each side until they miss.
+// Fresh line aims from all 39 boards at once, so it can't afford `exactly_at`. For the pocket on
+// fresh oil this finds the same angle, which isn't proved, but which slow/angles.stet checks.
+pub fn refined_at_pocket(shot: Shot, oil: Oil) -> Shot? {
+  claim if result is some(aimed) { aimed == Shot { ..shot, angle: aimed.angle } }
+  claim if result is some(aimed) {
+    Run.of(aimed, oil).entry_board() is some(board) and (board - shot.pocket()).abs() <= 0.5
+  }
+
+  found = try quickly_at(shot.pocket(), shot, oil)
+  var best = found, least = try near_miss(found, shot.pocket(), oil)
+  for step in [-angle_step, angle_step] {
+    var tried = found
+    while Angle.of(tried.angle + step) is some(angle) {
+      tried.angle = angle
+      missed_by = near_miss(tried, shot.pocket(), oil) else break
+      if missed_by < least { (best, least) = (tried, missed_by) }
+    }
+  }
+
+  best
 }
 
 // How many boards from this one a shot ends, if that's half a board or less.

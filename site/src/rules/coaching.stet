@@ -73,18 +73,18 @@ pub fn advice_after(bowled: Shot, drifted: Int, fresh: Oil) -> Advice {
   spec overhook = if bowled.spin < 0 { drifted } else { -drifted }
   claim (result is :worn_out) == (bowled.drives() and (overhook >= 47 or overhook <= -63))
 
-  decide(bowled, drifted, board => aim.at_board(board, bowled, fresh))
+  decide(bowled, drifted, board => aim.quickly_at(board, bowled, fresh))
 }
 
 // What the button offers. It sets the angle, so it takes the exact search.
 fn offer_after(bowled: Shot, drifted: Int, fresh: Oil) -> Offer? {
   spec wanted = allowance(drifted, bowled.spin)
-  spec aimed = aim.nearest_to(bowled.pocket() + F64(wanted), bowled, fresh)
+  spec aimed = aim.exactly_at(bowled.pocket() + F64(wanted), bowled, fresh)
   claim (result is none)
     == (bowled.spin.abs() < 15 * bowled.speed or wanted == 0 or wanted.abs() >= 6 or aimed is none)
   claim if result is some(offer) { offer.boards == wanted and aimed == offer.shot }
 
-  advice = decide(bowled, drifted, board => aim.nearest_to(board, bowled, fresh))
+  advice = decide(bowled, drifted, board => aim.exactly_at(board, bowled, fresh))
   if advice is :aim_off(offer) { offer } else { none }
 }
 

@@ -26,7 +26,7 @@ test "5 boards are offered either way, and 6 aren't though an angle would reach 
   (hook, fresh) = (Shot { board: 20, angle: 0, speed: 17, spin }, Pattern.house.fresh())
   expect offer_after(hook, drifted, fresh)?.boards == boards
   expect offer_after(hook, drifted - boards / 5, fresh) is none
-  expect aim.nearest_to(hook.pocket() + F64(boards + boards / 5), hook, fresh) is not none
+  expect aim.exactly_at(hook.pocket() + F64(boards + boards / 5), hook, fresh) is not none
 }
 
 test "a ball with just 15 rpm for each mph gets an offer, and a faster one doesn't" {
@@ -222,7 +222,7 @@ fn moved_line(game: Game, bowled: Shot) -> Shot {
   used = Set.of(game.deliveries.flat_map(it => squares(Run.of(it.shot, it.oil))))
   lines = List
     .filled_by(39, at => Shot { ..bowled, board: at + 1 })
-    .filter_map(stance => aim.at_board(bowled.pocket(), stance, fresh))
+    .filter_map(stance => aim.quickly_at(bowled.pocket(), stance, fresh))
 
   lines.min_by(line => squares(Run.of(line, fresh)).count(it => used.has(it)))
     else panic("no board reaches the pocket")

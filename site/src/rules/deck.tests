@@ -1,12 +1,11 @@
-import ./aim
 import ./pattern { Pattern }
 import ./shot { Shot }
+import ./trials
 
 const house = Pattern.house.fresh()
 
-fn aimed_at(board: F64, spin: shot.Spin) -> Run {
-  target = Vector { x: lane.x_of(board), y: lane.head_pin_y }
-  Run.of(aim.through(target, Shot { board: 20, angle: 0, speed: 17, spin }, house), house)
+fn run_at(board: F64, spin: shot.Spin) -> Run {
+  Run.of(trials.aimed_at(board, Shot { board: 20, angle: 0, speed: 17, spin }, :house), house)
 }
 
 fn leave(run: Run, standing: [pin.Number], seed: Int = 0) -> List<pin.Number> {
@@ -19,18 +18,18 @@ fn strikes_in_20(run: Run) -> Int {
 }
 
 test "a hook into either pocket usually strikes" {
-  expect strikes_in_20(aimed_at(17.7, -325)) >= 16
-  expect strikes_in_20(aimed_at(22.3, 325)) >= 16
+  expect strikes_in_20(run_at(17.7, -325)) >= 16
+  expect strikes_in_20(run_at(22.3, 325)) >= 16
 }
 
 test "a straight ball in the pocket seldom strikes, and nor does a hook on the nose" {
-  expect strikes_in_20(aimed_at(17.7, 0)) < 5
-  expect strikes_in_20(aimed_at(20.2, -325)) < 5
+  expect strikes_in_20(run_at(17.7, 0)) < 5
+  expect strikes_in_20(run_at(20.2, -325)) < 5
 }
 
 test "the head pin knocks a ball with no spin farther aside than one that bites" {
   turns = [0, -175, -325].map(spin => {
-    crash = Crash.of(aimed_at(17.7, spin), [Pin { number: 1, position: pin.spot(1) }], house)
+    crash = Crash.of(run_at(17.7, spin), [Pin { number: 1, position: pin.spot(1) }], house)
     crash.decks[10].ball.velocity.x - crash.decks[0].ball.velocity.x
   })
 
@@ -38,14 +37,14 @@ test "the head pin knocks a ball with no spin farther aside than one that bites"
 }
 
 test "a ball fells the pin that it hits, and not one across the lane" {
-  expect leave(aimed_at(4.0, 0), [7, 10]) == [7]
-  expect leave(aimed_at(36.0, 0), [7, 10]) == [10]
-  expect leave(aimed_at(20.0, 0), [7, 10]) == [7, 10]
+  expect leave(run_at(4.0, 0), [7, 10]) == [7]
+  expect leave(run_at(36.0, 0), [7, 10]) == [10]
+  expect leave(run_at(20.0, 0), [7, 10]) == [7, 10]
 }
 
 test "a pin can be knocked into one that the ball never reaches" {
-  expect leave(aimed_at(23.0, 0), [6]) == [6]
-  expect leave(aimed_at(23.0, 0), [1, 6]) == []
+  expect leave(run_at(23.0, 0), [6]) == [6]
+  expect leave(run_at(23.0, 0), [1, 6]) == []
 }
 
 test "a gutter ball fells nothing" {
@@ -81,11 +80,10 @@ test "every ball that hits the head pin rolls on, and the deck comes to rest" (
   seed: u32,
 ) {
   set_time_limit(120s)
-  place = Vector { x: lane.x_of(F64(target) / 10.0), y: lane.head_pin_y }
 
   // The weakest ball is the likeliest to be stopped.
   bowled = each(shot, Shot { ..shot, speed: 12, spin: 0 })
-  aimed = aim.through(place, bowled, Pattern.long.fresh())
+  aimed = trials.aimed_at(F64(target) / 10.0, bowled, :long)
   for next in 0..5 { expect comes_to_rest(aimed, Int(seed) + next) }
 }
 
@@ -116,9 +114,9 @@ test "a pin that's scored ends flat or in the pit, and any other upright on the 
   seed: u32,
 ) {
   set_time_limit(120s)
-  place = Vector { x: lane.x_of(F64(target) / 10.0), y: lane.head_pin_y }
+  aimed = trials.aimed_at(F64(target) / 10.0, shot, :house)
   var rng = random.new(seed)
-  crash = Crash.of(Run.of(aim.through(place, shot, house), house), rack(pin.all, edit rng), house)
+  crash = Crash.of(Run.of(aimed, house), rack(pin.all, edit rng), house)
   for it in crash.decks[crash.decks.size - 1].pins {
     if crash.has_felled(it.number) {
       expect it.tilt > 1.57 or it.position.y > 756.0

@@ -17,13 +17,13 @@ pub fn candidates(speed: Speed, spin: Spin, pattern: Pattern, earlier: [Track]) 
   claim every line in result {
     line.shot.speed == speed
       and line.shot.spin == spin
-      and aim.at_pocket(Shot { ..line.shot, angle: 0 }, fresh_oil) == line.shot
+      and aim.refined_at_pocket(Shot { ..line.shot, angle: 0 }, fresh_oil) == line.shot
       and line.traffic == traffic.on(Run.of(line.shot, fresh_oil), pattern, earlier)
   }
 
   // No board is passed over if it has a line.
   claim every board in 1..=39 {
-    if aim.at_pocket(Shot { board, angle: 0, speed, spin }, fresh_oil) is some(aimed) {
+    if aim.refined_at_pocket(Shot { board, angle: 0, speed, spin }, fresh_oil) is some(aimed) {
       result.any(line => line.shot == aimed)
     }
   }
@@ -31,7 +31,7 @@ pub fn candidates(speed: Speed, spin: Spin, pattern: Pattern, earlier: [Track]) 
   fresh = pattern.fresh()
   var lines = List<Line>()
   for board in 1..=lane.boards {
-    aimed = aim.at_pocket(Shot { board, angle: 0, speed, spin }, fresh) else continue
+    aimed = aim.refined_at_pocket(Shot { board, angle: 0, speed, spin }, fresh) else continue
     lines.push(Line { shot: aimed, traffic: traffic.on(Run.of(aimed, fresh), pattern, earlier) })
   }
 

@@ -22,6 +22,9 @@ pub type Foot = Int where 0 <= it < feet
 pub fn x_of(board: F64) -> F64 { (20.0 - board) * board_width }
 pub fn board_at(x: F64) -> F64 { 20.0 - x / board_width }
 
+// The place on a board that's level with the head pin, where a ball's line is measured.
+pub fn entry_place(board: F64) -> Vector { Vector { x: x_of(board), y: head_pin_y } }
+
 pub fn nearest_board(x: F64) -> Board {
   claim if x.abs() <= half_width { is_on_board(x, result) }
 

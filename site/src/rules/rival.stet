@@ -50,7 +50,7 @@ fn line_to_pocket(style: Shot, oil: Oil) -> Shot? {
   var found: Shot? = none
   for moves in 0..=4 {
     stance = style.nudged(board: moves * if style.spin > 0 { -3 } else { 3 })
-    aimed = aim.at_board(style.pocket(), stance, oil) else continue
+    aimed = aim.quickly_at(style.pocket(), stance, oil) else continue
     found = aimed
     if aimed.angle.abs() <= comfortable_angle { break }
   }
@@ -82,7 +82,7 @@ fn spare_shot(standing: [pin.Number], game: Game) -> Shot {
   spread = middle_x - front.x
   cut = if spread.abs() > 4.0 and standing.size == 2 { -spread } else { spread }
   target = Vector { ..front, x: front.x + cut.clamp(-widest_cut, widest_cut) }
-  aim.through(target, shot.straight_ball, game.pattern.fresh())
+  aim.quickly_through(target, shot.straight_ball, game.pattern.fresh())
 }
 
 fn Rival.remembered_oil(self, game: Game) -> Oil {

@@ -10,7 +10,6 @@ import ./pattern { Pattern }
 import ./pin
 import ./rival { Rival }
 import ./shot { Shot }
-import ./vector { Vector }
 
 // The numbers of racks and of games that a rate is taken over.
 pub const racks = 200
@@ -41,7 +40,7 @@ pub fn stubborn_shot(game: Game, line: Shot) -> Shot {
   standing = game.side(:you).standing
   if standing.size == 10 { return line }
   front = pin.spot(standing.min() else panic("a spare needs a pin"))
-  aim.through(front, shot.straight_ball, game.oil)
+  aim.quickly_through(front, shot.straight_ball, game.oil)
 }
 
 // The player's strikes in frames 1–3 and in frames 8–10, each out of `frames`.
@@ -65,10 +64,10 @@ pub fn Tally.keeps_winning(self) -> Bool { 2 * @early >= @frames and 3 * @late >
 
 // The same shot, turned to reach a board at the head pin on fresh oil, or as near to it as it can.
 pub fn aimed_at(board: F64, line: Shot, pattern: Pattern) -> Shot {
-  aim.through(Vector { x: lane.x_of(board), y: lane.head_pin_y }, line, pattern.fresh())
+  aim.quickly_through(lane.entry_place(board), line, pattern.fresh())
 }
 
-// What `aim.at_pocket` should give on fresh oil, found by trying every angle on the slider.
+// What `aim.refined_at_pocket` should give on fresh oil, found by trying every angle on the slider.
 pub fn best_of_every_angle(line: Shot, fresh: Oil) -> Shot? {
   pocket = if line.spin > 0 { 40.0 - 17.7 } else { 17.7 }
   var misses = List<(Shot, F64)>()

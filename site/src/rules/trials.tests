@@ -48,7 +48,7 @@ test "a ball with no spin picks up the 10 pin, on fresh oil and in the tenth fra
   pattern = each(Pattern.house, Pattern.short, Pattern.long)
   tenth = played(pattern, pattern.tip, 1).deliveries.first_where(it => it.frame == 9)
   oil: Oil = each(pattern.fresh(), tenth?.oil else panic("no tenth frame"))
-  aimed = aim.through(pin.spot(10), Shot { ..shot.straight_ball, speed: each(12, 22) }, oil)
+  aimed = aim.quickly_through(pin.spot(10), Shot { ..shot.straight_ball, speed: each(12, 22) }, oil)
   var rng = random.new(1)
   for _ in 0..racks {
     expect Crash.of(Run.of(aimed, oil), deck.rack([10], edit rng), oil).has_felled(10)
@@ -95,11 +95,11 @@ test "the search for a line that strikes too often agrees with a full count" {
 
 // The player sees the oil, and aims the opening line afresh at every full rack.
 fn played_by_a_seer(seed: Int) -> Game {
-  pocket = Vector { x: lane.x_of(lane.pocket), y: lane.head_pin_y }
+  pocket = lane.entry_place(lane.pocket)
   var game = Game(:short, u32(seed))
   while game.turn() is some(bowler) {
     _ = game.bowl(match bowler {
-      :you => stubborn_shot(game, aim.through(pocket, Pattern.short.tip, game.oil))
+      :you => stubborn_shot(game, aim.quickly_through(pocket, Pattern.short.tip, game.oil))
       :rival => Rival.rex.next_shot(game)
     })
   }

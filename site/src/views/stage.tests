@@ -441,7 +441,7 @@ test "whatever the line, its last dot shows where the pin map says, even at a pi
 
     // The first ends under the head pin, and the rest from one edge of the lane to the other.
     board = if tried == 0 { 20.0 } else { F64(2 * tried) }
-    line = aim.at_board(board, style, kept_game(0).oil) else continue
+    line = aim.quickly_at(board, style, kept_game(0).oil) else continue
     set_shot(tab, line.board, line.angle, line.speed, line.spin)
     wait(300ms)
     expect_last_dot_at_figure(tab)
