@@ -1,6 +1,7 @@
 // The game that's on the page, and the order in which things happen in it.
 import ./memory
-import ./playback { Playback, Stretch }
+import ./playback { Playback }
+import ./projector
 import ./rules/aim
 import ./rules/ball { Run }
 import ./rules/coaching
@@ -15,9 +16,6 @@ import ./rules/traffic
 import ./rules/vector { Vector }
 import ./sound
 
-// How long the fallen pins stay in view.
-const linger_seconds = 1.0
-
 var brought_back = memory.game?.replayed()
 
 // The game as far as the player has seen it. A ball joins it once its pins have stopped.
@@ -26,15 +24,6 @@ pub var rival = memory.game?.rival else Rival.rex
 
 // Whether the page opened on a save that didn't come back, and nothing has taken its place yet.
 pub var has_lost_game = memory.had_game and @brought_back is none
-
-// The ball that's being shown, and how far it has got.
-pub var playing: Playback? = none
-pub var tick = 0
-
-// This falls from 1 to 0 as the camera returns from the pins.
-pub var lingering_zoom = 0.0
-
-var is_skipping = false
 
 // The player has one line for a full rack and another for spares, so that picking off a spare
 // doesn't lose the line that they're trying to keep.
@@ -85,7 +74,7 @@ fn last_strike_line(resumed: Game) -> Shot {
 pub fn start(chosen_pattern: Pattern, chosen_rival: Rival) {
   take_turns.stop()
   (@game, @rival) = (new_game(chosen_pattern), chosen_rival)
-  (@playing, @lingering_zoom) = (none, 0.0)
+  projector.clear()
   (@strike_line, @spare_line) = (chosen_pattern.tip, shot.straight_ball)
   @has_no_fresh_line = false
   save(@game)
@@ -169,7 +158,7 @@ pub fn bowl() {
 }
 
 // Jumps to the player's next ball.
-pub fn skip() { @is_skipping = take_turns.running }
+pub fn skip() { projector.set_skipping(take_turns.running) }
 
 pub fn name_of(bowler: Bowler) -> Text {
   if bowler == :you { "You" } else { @rival.label }
@@ -179,14 +168,14 @@ pub fn name_of(bowler: Bowler) -> Text {
 action take_turns(yours: Shot?) {
   skip if running
 
-  @is_skipping = false
+  projector.set_skipping(false)
   if yours is some(shot) { await deliver(shot) }
   while @game.turn() == Bowler.rival {
-    await pull_back()
+    await projector.pull_back()
     await deliver(@rival.next_shot(@game))
   }
 
-  await pull_back()
+  await projector.pull_back()
 }
 
 fn deliver(shot: Shot) {
@@ -205,38 +194,7 @@ fn deliver(shot: Shot) {
   number = @game.deliveries.size
   delivery = next.deliveries[number]
   guide_line = if delivery.bowler == :you { playback.line_of(@guide) } else { [] }
-  shown = Playback { number, delivery, film, guide: guide_line }
-  (@playing, @tick) = (shown, 0)
-  for stretch in shown.stretches() { await show_stretch(shown, stretch) }
+  await projector.show(Playback { number, delivery, film, guide: guide_line })
   @game = next
-  await animate(linger_seconds, _ => {})
-  @playing = none
-}
-
-fn show_stretch(shown: Playback, stretch: Stretch) {
-  ticks = F64(stretch.to - stretch.from)
-  await animate(ticks * ball.tick / stretch.pace, share => {
-    next = stretch.from + (ticks * share).round().to_int_clamped()
-    if not @is_skipping { sound.play(shown.noises(@tick, next)) }
-    @tick = next
-  })
-}
-
-fn pull_back() {
-  await animate(0.55, share => @lingering_zoom = playback.ease(1.0 - share))
-}
-
-// Calls `show` on each frame with the share of `seconds` that has passed, from 0 to 1.
-fn animate(seconds: F64, show: fn(F64)) {
-  var passed = 0.0, last_frame: F64? = none
-  while passed < seconds and not @is_skipping {
-    show(passed / seconds)
-    now = await Window.next_frame()
-
-    // A hidden tab gets no frames, so a long gap counts as a short one.
-    passed += min(now - (last_frame else now), 250.0) / 1000.0
-    last_frame = now
-  }
-
-  show(1.0)
+  await projector.linger()
 }

@@ -1,13 +1,14 @@
 // The four things that the player chooses, and the buttons beneath them.
 import /site/src/dragging { Drag }
 import /site/src/memory
+import /site/src/projector
 import /site/src/rules/game { Bowler }
 import /site/src/rules/lane
 import /site/src/rules/shot { Shot }
 import /site/src/rules/words
 import /site/src/session { set_line }
 
-live heading = match session.playing?.delivery.bowler else session.game.turn() {
+live heading = match projector.playing?.delivery.bowler else session.game.turn() {
   some(:rival) => "{session.rival.label} is bowling"
   _ if session.is_busy => "Your ball"
   _ if session.is_spare => "Pick up the {words.pins(session.game.side(:you).standing)}"
@@ -16,7 +17,7 @@ live heading = match session.playing?.delivery.bowler else session.game.turn() {
 
 pub view Controls() {
   // The sliders show whichever ball is on the lane, so the player can learn from the rival's.
-  live shown = session.playing?.delivery.shot else session.line
+  live shown = projector.playing?.delivery.shot else session.line
 
   // The sliders share it, so that two fingers that scroll put back the line that the first found.
   var drag: Drag? = none

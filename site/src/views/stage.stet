@@ -7,6 +7,7 @@ import /site/src/draw/sphere { Sphere }
 import /site/src/draw/surface { Surface }
 import /site/src/memory
 import /site/src/playback
+import /site/src/projector
 import /site/src/rules/ball { Ball }
 import /site/src/rules/drift { Drift }
 import /site/src/rules/game { Bowler }
@@ -17,8 +18,8 @@ import ./shield
 
 live guide = playback.line_of(session.guide)
 
-live scene = match session.playing {
-  some(shown) => shown.scene_at(session.tick)
+live scene = match projector.playing {
+  some(shown) => shown.scene_at(projector.tick)
   none if session.game.turn() == Bowler.you => {
     Ball { position, roll, .. } = Ball.released(session.line)
     Scene {
@@ -30,7 +31,7 @@ live scene = match session.playing {
   none => Scene { pins: session.game.rack(), ball: none }
 }
 
-live zoom = session.playing?.zoom_at(session.tick) else session.lingering_zoom
+live zoom = projector.playing?.zoom_at(projector.tick) else projector.lingering_zoom
 
 live tracks = if memory.shows_tracks { session.tracks } else { [] }
 
@@ -86,7 +87,7 @@ pub view Stage() {
       }
     </div>
     <div class="callout" role="status">
-      if session.playing is some(shown) { <Callout number={shown.number}/> }
+      if projector.playing is some(shown) { <Callout number={shown.number}/> }
     </div>
     if session.is_busy {
       <button
