@@ -1,6 +1,8 @@
 // Setting up a shot by dragging on the lane or a slider.
+import ./aiming
 import ./draw/camera { Camera }
 import ./rules/lane
+import ./rules/lines { Lines }
 import ./rules/shot { Shot }
 import ./rules/vector { Vector }
 import ./session
@@ -12,13 +14,13 @@ const ball_zone = 110.0
 const nearest_target = 120.0
 
 type Handle = ball | aim | slider
-pub type Drag { pointer: Int, handle: Handle, before: session.Setup, balls_bowled: Size }
+pub type Drag { pointer: Int, handle: Handle, before: Lines, balls_bowled: Size }
 
 fn Drag.new(event: PointerEvent, handle: Handle) -> Drag {
   Drag {
     pointer: event.id,
     handle,
-    before: session.setup(),
+    before: aiming.player_lines,
     balls_bowled: session.game.deliveries.size,
   }
 }
@@ -52,10 +54,10 @@ fn held_by(drag: Drag?, event: PointerEvent) -> Drag? {
 pub fn follow(drag: Drag?, event: PointerEvent) {
   held = held_by(drag, event) else return
   if held.handle == Handle.ball {
-    session.set_line(Shot { ..session.line, board: lane.nearest_board(foul_line_x(event)) })
+    aiming.set_line(Shot { ..aiming.line, board: lane.nearest_board(foul_line_x(event)) })
   } else {
     place = place_of(event)
-    session.aim_at(Vector { ..place, y: max(place.y, nearest_target) })
+    aiming.aim_at(Vector { ..place, y: max(place.y, nearest_target) })
   }
 }
 
@@ -65,6 +67,6 @@ fn foul_line_x(event: PointerEvent) -> F64 {
 }
 
 pub fn end(edit drag: Drag?, event: PointerEvent, is_canceled: Bool) {
-  if is_canceled and held_by(drag, event) is some(held) { session.put_back(held.before) }
+  if is_canceled and held_by(drag, event) is some(held) { aiming.put_back(held.before) }
   if drag?.pointer == event.id { drag = none }
 }

@@ -1,6 +1,7 @@
 // Playing from the keyboard.
 import browser
 import widgets/shortcuts { Command }
+import ./aiming
 import ./memory
 import ./rules/shot { angle_step, spin_step }
 import ./session
@@ -58,13 +59,13 @@ pub fn press(event: KeyEvent) {
   if session.is_over or is_for_focused_control(event) { return }
   withhold_space(event)
   match @listener.press(event, commands) else return {
-    :board(amount) => session.set_line(session.line.nudged(board: amount))
-    :angle(amount) => session.set_line(session.line.nudged(angle: amount))
-    :speed(amount) => session.set_line(session.line.nudged(speed: amount))
-    :spin(amount) => session.set_line(session.line.nudged(spin: amount))
+    :board(amount) => aiming.set_line(aiming.line.nudged(board: amount))
+    :angle(amount) => aiming.set_line(aiming.line.nudged(angle: amount))
+    :speed(amount) => aiming.set_line(aiming.line.nudged(speed: amount))
+    :spin(amount) => aiming.set_line(aiming.line.nudged(spin: amount))
     :tracks => if not event.repeat { memory.set_shows_tracks(not memory.shows_tracks) }
-    :fresh_line => session.take_fresh_line()
-    :coach => session.take_offer()
+    :fresh_line => aiming.take_fresh_line()
+    :coach => aiming.take_offer()
     :bowl => if not event.repeat { session.bowl() }
     :skip => session.skip()
   }

@@ -1,19 +1,14 @@
 // The game that's on the page, and the order in which things happen in it.
+import ./aiming
 import ./memory
 import ./playback { Playback }
 import ./projector
-import ./rules/aim
-import ./rules/ball { Run }
-import ./rules/coaching
-import ./rules/fresh_line
 import ./rules/game { Bowler, Game }
 import ./rules/pattern { Pattern }
 import ./rules/rival { Rival }
 import ./rules/saved { SavedGame }
 import ./rules/shot { Shot }
 import ./rules/track
-import ./rules/traffic
-import ./rules/vector { Vector }
 import ./sound
 
 var brought_back = memory.game?.replayed()
@@ -25,59 +20,29 @@ pub var rival = memory.game?.rival else Rival.rex
 // Whether the page opened on a save that didn't come back, and nothing has taken its place yet.
 pub var has_lost_game = memory.had_game and @brought_back is none
 
-// The player has one line for a full rack and another for spares, so that picking off a spare
-// doesn't lose the line that they're trying to keep.
-var strike_line = last_strike_line(@game)
-var spare_line = shot.straight_ball
-
-// Whether Fresh line found no board, and the player has neither changed their line nor bowled
-// since.
-pub var has_no_fresh_line = false
-
 pub live is_spare = 0 < @game.side(:you).standing.size < 10
-pub live line = if @is_spare { @spare_line } else { @strike_line }
 pub live can_bowl = @game.turn() == Bowler.you and not take_turns.running
 pub live can_bowl_at_ten = @can_bowl and not @is_spare
 pub live is_busy = take_turns.running
 pub live is_over = @game.turn() is none and not take_turns.running
 
-live pattern = @game.pattern
+pub live pattern = @game.pattern
 pub live fresh_oil = Frozen.of(@pattern.fresh())
-
-// Where the player's line would go if nobody had bowled yet.
-pub live guide = Run.of(@line, @fresh_oil)
-
 pub live tracks = track.all_in(@game)
-pub live line_traffic = traffic.on(@guide, @pattern, @tracks)
-
-// Aiming from every board is slow, so it follows just these two parts of the line, and not a drag.
-live speed = @line.speed
-live spin = @line.spin
-live candidates = fresh_line.candidates(@speed, @spin, @pattern, @tracks)
-
-// What Fresh line would set now.
-pub live suggestion = if @can_bowl_at_ten {
-  fresh_line.least_used(@candidates, @line.board)
-} else {
-  none
-}
-
-// What the coach's button would set. It tries every angle, so it follows the game and not the line.
-pub live offer = if @can_bowl_at_ten { coaching.offer_in(@game) } else { none }
 
 fn new_game(oiled: Pattern) -> Game { Game(oiled, u32(Random.below(1 << 32))) }
 
-fn last_strike_line(resumed: Game) -> Shot {
-  resumed.deliveries[resumed.latest_strike_ball(:you) else return resumed.pattern.tip].shot
-}
-
 pub fn start(chosen_pattern: Pattern, chosen_rival: Rival) {
   take_turns.stop()
-  (@game, @rival) = (new_game(chosen_pattern), chosen_rival)
   projector.clear()
-  (@strike_line, @spare_line) = (chosen_pattern.tip, shot.straight_ball)
-  @has_no_fresh_line = false
+  take_up(new_game(chosen_pattern), chosen_rival)
   save(@game)
+}
+
+// Puts another game in this one's place.
+fn take_up(other: Game, its_rival: Rival) {
+  (@game, @rival) = (other, its_rival)
+  aiming.reset()
 }
 
 fn save(latest: Game) {
@@ -106,9 +71,7 @@ fn newer_game() -> Game? {
 fn catch_up(newer: Game) {
   memory.mark_game_seen()
   @has_lost_game = false
-  (@game, @rival) = (newer, memory.game?.rival else @rival)
-  (@strike_line, @spare_line) = (last_strike_line(newer), shot.straight_ball)
-  @has_no_fresh_line = false
+  take_up(newer, memory.game?.rival else @rival)
 }
 
 task keep_score {
@@ -117,44 +80,11 @@ task keep_score {
   memory.keep_score(@game.side(:you).card.total())
 }
 
-pub fn set_line(shot: Shot) {
-  if not @can_bowl { return }
-  if shot != @line { @has_no_fresh_line = false }
-  if @is_spare { @spare_line = shot } else { @strike_line = shot }
-}
-
-// All that setting a line changes, for a touch that may have to be undone.
-pub type Setup { line: Shot, has_no_fresh_line: Bool }
-
-pub fn setup() -> Setup { Setup { line: @line, has_no_fresh_line: @has_no_fresh_line } }
-
-pub fn put_back(earlier: Setup) {
-  if not @can_bowl { return }
-  set_line(earlier.line)
-  @has_no_fresh_line = earlier.has_no_fresh_line
-}
-
-pub fn take_fresh_line() {
-  if not @can_bowl_at_ten { return }
-  if @suggestion is some(found) { set_line(found.shot) } else { @has_no_fresh_line = true }
-}
-
-pub fn take_offer() {
-  // The button never changes a game, on the page or in storage.
-  claim identical(@game, old @game)
-  claim memory.keep_game never called and take_turns never called
-
-  if @offer is some(offer) { set_line(offer.shot) }
-}
-
-// Turns the line so that its guide passes through a place.
-pub fn aim_at(place: Vector) { set_line(aim.quickly_through(place, @line, @fresh_oil)) }
-
 pub fn bowl() {
   if not @can_bowl { return }
   sound.wake()
-  @has_no_fresh_line = false
-  take_turns(@line)
+  aiming.note_bowled()
+  take_turns(aiming.line)
 }
 
 // Jumps to the player's next ball.
@@ -193,8 +123,8 @@ fn deliver(shot: Shot) {
 
   number = @game.deliveries.size
   delivery = next.deliveries[number]
-  guide_line = if delivery.bowler == :you { playback.line_of(@guide) } else { [] }
-  await projector.show(Playback { number, delivery, film, guide: guide_line })
+  dots = if delivery.bowler == :you { playback.line_of(aiming.dots) } else { [] }
+  await projector.show(Playback { number, delivery, film, guide: dots })
   @game = next
   await projector.linger()
 }

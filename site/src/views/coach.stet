@@ -1,4 +1,5 @@
 // What the player's last strike ball did, which is their only clue to the oil during a game.
+import /site/src/aiming
 import /site/src/rules/coaching
 import /site/src/rules/drift { Drift }
 import /site/src/rules/game { Delivery }
@@ -34,7 +35,7 @@ view LastBall(delivery: Delivery, drift: Drift) {
 
 // It follows the controls, so it's a view of its own, and a drag doesn't work out the advice again.
 view WhereToMove(bowled: Shot) {
-  line = session.suggestion else return
+  line = aiming.least_used_line else return
   move = coaching.move_from(bowled, line, session.game.pattern, session.tracks)
 
   <p class="advice">{words.where_to_move(move)}</p>

@@ -1,4 +1,5 @@
 // The four things that the player chooses, and the buttons beneath them.
+import /site/src/aiming { set_line }
 import /site/src/dragging { Drag }
 import /site/src/memory
 import /site/src/projector
@@ -6,7 +7,7 @@ import /site/src/rules/game { Bowler }
 import /site/src/rules/lane
 import /site/src/rules/shot { Shot }
 import /site/src/rules/words
-import /site/src/session { set_line }
+import /site/src/session
 
 live heading = match projector.playing?.delivery.bowler else session.game.turn() {
   some(:rival) => "{session.rival.label} is bowling"
@@ -17,7 +18,7 @@ live heading = match projector.playing?.delivery.bowler else session.game.turn()
 
 pub view Controls() {
   // The sliders show whichever ball is on the lane, so the player can learn from the rival's.
-  live shown = projector.playing?.delivery.shot else session.line
+  live shown = projector.playing?.delivery.shot else aiming.line
 
   // The sliders share it, so that two fingers that scroll put back the line that the first found.
   var drag: Drag? = none
@@ -38,28 +39,28 @@ pub view Controls() {
       dir="rtl"
       range={(1, lane.boards, 1)}
       amount={@shown.board}
-      on.move={set_line(Shot { ..session.line, board: value })}
+      on.move={set_line(Shot { ..aiming.line, board: value })}
     />
     <Slider
       label="Angle"
       reading={words.angle(@shown.angle)}
       range={(-shot.widest_angle, shot.widest_angle, shot.angle_step)}
       amount={@shown.angle}
-      on.move={set_line(Shot { ..session.line, angle: value })}
+      on.move={set_line(Shot { ..aiming.line, angle: value })}
     />
     <Slider
       label="Speed"
       reading="{@shown.speed} mph"
       range={(shot.slowest, shot.fastest, 1)}
       amount={@shown.speed}
-      on.move={set_line(Shot { ..session.line, speed: value })}
+      on.move={set_line(Shot { ..aiming.line, speed: value })}
     />
     <Slider
       label="Spin"
       reading={words.spin(@shown.spin)}
       range={(-shot.most_spin, shot.most_spin, shot.spin_step)}
       amount={@shown.spin}
-      on.move={set_line(Shot { ..session.line, spin: value })}
+      on.move={set_line(Shot { ..aiming.line, spin: value })}
     />
     <div class="buttons">
       <button
@@ -68,7 +69,7 @@ pub view Controls() {
       >
         "Tracks"
       </button>
-      <button disabled={not session.can_bowl_at_ten} on.click={session.take_fresh_line()}>
+      <button disabled={not session.can_bowl_at_ten} on.click={aiming.take_fresh_line()}>
         "Fresh line"
       </button>
       <button

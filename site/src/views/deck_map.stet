@@ -1,4 +1,5 @@
 // The pins from above, with the place where the guide meets them.
+import /site/src/aiming
 import /site/src/rules/ball
 import /site/src/rules/lane
 import /site/src/rules/pin
@@ -13,7 +14,7 @@ fn down(y: F64) -> F64 { lane.pit_y - y }
 pub view DeckMap() {
   live standing = session.game.side(:you).standing
   live front_y = pin.spot(@standing.min() else 1).y
-  live guide = session.guide
+  live guide = aiming.dots
 
   // The ball is drawn about where it would first touch a pin.
   live ball_y = @front_y - 6.0

@@ -1,6 +1,7 @@
 // The lane, and what's written over it.
 import browser
 import icons { Icon }
+import /site/src/aiming
 import /site/src/dragging { Drag }
 import /site/src/draw/scene { Scene }
 import /site/src/draw/sphere { Sphere }
@@ -16,12 +17,12 @@ import /site/src/session
 import ./deck_map { DeckMap }
 import ./shield
 
-live guide = playback.line_of(session.guide)
+live guide = playback.line_of(aiming.dots)
 
 live scene = match projector.playing {
   some(shown) => shown.scene_at(projector.tick)
   none if session.game.turn() == Bowler.you => {
-    Ball { position, roll, .. } = Ball.released(session.line)
+    Ball { position, roll, .. } = Ball.released(aiming.line)
     Scene {
       pins: session.game.rack(),
       ball: Sphere { bowler: :you, position, roll },
@@ -75,14 +76,14 @@ pub view Stage() {
     if session.can_bowl { <DeckMap/> }
     <div class="corner">
       <div class="traffic" role="status">
-        if session.can_bowl { <p>{words.traffic(session.line_traffic)}</p> }
+        if session.can_bowl { <p>{words.traffic(aiming.line_traffic)}</p> }
       </div>
-      if session.offer is some(offer) {
-        <button class="offer" on.click={session.take_offer()}>{words.coach_button(offer)}</button>
+      if aiming.offer is some(offer) {
+        <button class="offer" on.click={aiming.take_offer()}>{words.coach_button(offer)}</button>
       }
     </div>
     <div class="no-line" role="status">
-      if session.has_no_fresh_line {
+      if aiming.has_no_fresh_line {
         <p>"No board reaches the pocket with this speed and spin."</p>
       }
     </div>
