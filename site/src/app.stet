@@ -1,6 +1,7 @@
 import icons { Icon }
 import ./keys
 import ./memory
+import ./saving
 import ./session
 import ./views/coach { Coach }
 import ./views/controls { Controls }
@@ -38,7 +39,7 @@ view Page() {
     } else {
       <div class="play">
         <div class="lane-column">
-          if session.has_lost_game {
+          if saving.has_lost_game {
             <p class="alert warning" role="alert">
               "Your last game couldn't be brought back, so this is a new one."
             </p>

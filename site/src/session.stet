@@ -1,24 +1,20 @@
 // The game that's on the page, and the order in which things happen in it.
 import ./aiming
 import ./memory
+import ./other_tabs
 import ./playback { Playback }
 import ./projector
 import ./rules/game { Bowler, Game }
 import ./rules/pattern { Pattern }
 import ./rules/rival { Rival }
-import ./rules/saved { SavedGame }
 import ./rules/shot { Shot }
 import ./rules/track
+import ./saving
 import ./sound
 
-var brought_back = memory.game?.replayed()
-
 // The game as far as the player has seen it. A ball joins it once its pins have stopped.
-pub var game = @brought_back else new_game(memory.game?.pattern else :house)
+pub var game = saving.brought_back else new_game(memory.game?.pattern else :house)
 pub var rival = memory.game?.rival else Rival.rex
-
-// Whether the page opened on a save that didn't come back, and nothing has taken its place yet.
-pub var has_lost_game = memory.had_game and @brought_back is none
 
 pub live is_spare = 0 < @game.side(:you).standing.size < 10
 pub live can_bowl = @game.turn() == Bowler.you and not take_turns.running
@@ -36,48 +32,18 @@ pub fn start(chosen_pattern: Pattern, chosen_rival: Rival) {
   take_turns.stop()
   projector.clear()
   take_up(new_game(chosen_pattern), chosen_rival)
-  save(@game)
+  saving.save(@game, @rival)
 }
 
 // Puts another game in this one's place.
-fn take_up(other: Game, its_rival: Rival) {
+pub fn take_up(other: Game, its_rival: Rival) {
   (@game, @rival) = (other, its_rival)
   aiming.reset()
-}
-
-fn save(latest: Game) {
-  memory.keep_game(SavedGame.of(latest, @rival))
-  @has_lost_game = false
 }
 
 // The page may have been closed in the middle of the rival's turn.
 task resume {
   if @game.turn() == Bowler.rival { take_turns(none) }
-}
-
-// A browser has one game, which all of its tabs show.
-task follow_other_tabs {
-  run while not take_turns.running
-  restart on memory.game
-
-  // The rival's turn is left to the tab that's playing it.
-  if newer_game() is some(newer) and newer.turn() != Bowler.rival { catch_up(newer) }
-}
-
-fn newer_game() -> Game? {
-  if memory.has_newer_game { memory.game?.replayed() } else { none }
-}
-
-fn catch_up(newer: Game) {
-  memory.mark_game_seen()
-  @has_lost_game = false
-  take_up(newer, memory.game?.rival else @rival)
-}
-
-task keep_score {
-  run while @game.side(:you).card.is_full()
-
-  memory.keep_score(@game.side(:you).card.total())
 }
 
 pub fn bowl() {
@@ -110,8 +76,8 @@ action take_turns(yours: Shot?) {
 
 fn deliver(shot: Shot) {
   // Saving this ball would undo what another tab has bowled.
-  if newer_game() is some(newer) {
-    catch_up(newer)
+  if other_tabs.newer_game() is some(newer) {
+    other_tabs.catch_up(newer)
     return
   }
 
@@ -119,7 +85,7 @@ fn deliver(shot: Shot) {
   film = next.bowl(shot)
 
   // It's saved before it's shown, so that a reload can't take back a bad ball.
-  save(next)
+  saving.save(next, @rival)
 
   number = @game.deliveries.size
   delivery = next.deliveries[number]

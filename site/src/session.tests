@@ -3,6 +3,7 @@ import ./helpers {
   game_after, kept_game, marks, open_alley, open_kept, open_saved, open_stored, readings,
   running_totals, set_shot, says_game_was_lost, storage_key, stored_game,
 }
+import ./rules/saved { SavedGame }
 
 with test_tabs
 
