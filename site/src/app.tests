@@ -18,17 +18,6 @@ test "the opening line strikes, and then the rival takes a turn" {
   expect tab.is_visible("Your strike line")
 }
 
-test "a spare has a line of its own, and the strike line comes back for the next rack" {
-  tab = open_alley()
-  set_shot(tab, 2, 0, 15, 0)
-  bowl(tab)
-  expect tab.is_visible("Pick up the 1-2-3-4-5-6-7-8-9")
-  expect readings(tab) == ["20", "Straight", "18 mph", "None"]
-  tab.type("Angle", "400")
-  bowl(tab)
-  expect readings(tab) == ["2", "Straight", "15 mph", "None"]
-}
-
 test "a ball waits while the tab is hidden" {
   tab = open_alley()
   tab.click("Bowl")

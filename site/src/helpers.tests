@@ -1,5 +1,5 @@
 import json
-import test_tabs { BrowserTab, becomes_true, css, open_blank_tab, open_tab }
+import test_tabs { BrowserTab, becomes_true, css, open_blank_tab, open_tab, role }
 import ./memory { Memory }
 import ./rules/game { Game }
 import ./rules/pattern { Pattern }
@@ -105,4 +105,14 @@ pub fn marks(tab: BrowserTab, bowler: Str) -> List<Text> {
 
 pub fn running_totals(tab: BrowserTab, bowler: Str) -> List<Int> {
   tab.texts(css(".frame.by-{bowler} .running")).filter_map(text => text.to_int())
+}
+
+pub const no_board = "No board reaches the pocket with this speed and spin."
+
+pub fn press_with_no_board(tab: BrowserTab) {
+  tab.type("Speed", "12")
+  tab.type("Spin", "-500")
+  expect not tab.is_visible(no_board)
+  tab.press("f")
+  expect tab.texts(role(:status)).has(no_board)
 }

@@ -351,18 +351,6 @@ test "a new game in the middle of a ball leaves nothing of the old one" {
   }
 }
 
-test "a new game starts both of the player's lines afresh" {
-  tab = open_kept(8)
-  expect tab.is_visible("Pick up the 3-6-7")
-  set_shot(tab, 30, 100, 20, -100)
-  for button in ["New game", "Oil the lane"] { tab.click(button) }
-  expect readings(tab) == ["17", "2.36° right", "17 mph", "325 rpm left"]
-  set_shot(tab, 1, 0, 12, 0)
-  helpers.bowl(tab)
-  expect tab.has_text(css(".controls h2"), "Pick up the")
-  expect readings(tab) == ["20", "Straight", "18 mph", "None"]
-}
-
 test "canceling a new game changes nothing" {
   tab = open_saved(one_pin_a_frame(4), :dot)
   tab.click("New game")

@@ -1,12 +1,12 @@
 // The four things that the player chooses, and the buttons beneath them.
 import /site/src/aiming { set_line }
-import /site/src/dragging { Drag }
 import /site/src/memory
 import /site/src/projector
 import /site/src/rules/game { Bowler }
 import /site/src/rules/lane
 import /site/src/rules/shot { Shot }
 import /site/src/rules/words
+import /site/src/scrolling { Touches }
 import /site/src/session
 
 live heading = match projector.playing?.delivery.bowler else session.game.turn() {
@@ -20,15 +20,14 @@ pub view Controls() {
   // The sliders show whichever ball is on the lane, so the player can learn from the rival's.
   live shown = projector.playing?.delivery.shot else aiming.line
 
-  // The sliders share it, so that two fingers that scroll put back the line that the first found.
-  var drag: Drag? = none
+  var touches = Touches()
 
   <section
     class="controls"
     aria-label="Shot"
-    on.pointerdown={dragging.start_on_slider(edit @drag, event)}
-    on.pointerup={dragging.end(edit @drag, event, is_canceled: false)}
-    on.pointercancel={dragging.end(edit @drag, event, is_canceled: true)}
+    on.pointerdown={@touches.start(event)}
+    on.pointerup={@touches.end(event, is_canceled: false)}
+    on.pointercancel={@touches.end(event, is_canceled: true)}
   >
     <h2>{@heading}</h2>
     // Boards are counted from the right, so this slider runs the same way.
@@ -39,6 +38,7 @@ pub view Controls() {
       dir="rtl"
       range={(1, lane.boards, 1)}
       amount={@shown.board}
+      touches={edit @touches}
       on.move={set_line(Shot { ..aiming.line, board: value })}
     />
     <Slider
@@ -46,6 +46,7 @@ pub view Controls() {
       reading={words.angle(@shown.angle)}
       range={(-shot.widest_angle, shot.widest_angle, shot.angle_step)}
       amount={@shown.angle}
+      touches={edit @touches}
       on.move={set_line(Shot { ..aiming.line, angle: value })}
     />
     <Slider
@@ -53,6 +54,7 @@ pub view Controls() {
       reading="{@shown.speed} mph"
       range={(shot.slowest, shot.fastest, 1)}
       amount={@shown.speed}
+      touches={edit @touches}
       on.move={set_line(Shot { ..aiming.line, speed: value })}
     />
     <Slider
@@ -60,6 +62,7 @@ pub view Controls() {
       reading={words.spin(@shown.spin)}
       range={(-shot.most_spin, shot.most_spin, shot.spin_step)}
       amount={@shown.spin}
+      touches={edit @touches}
       on.move={set_line(Shot { ..aiming.line, spin: value })}
     />
     <div class="buttons">
@@ -85,10 +88,7 @@ pub view Controls() {
 }
 
 // `range` has the least, the most and the step.
-view Slider(label: Str, reading: Str, range: (Int, Int, Int), amount: Int, on.move: Int, ...input) {
-  // A slanting touch can go on moving the slider after the browser has taken it for a scroll.
-  var is_scrolling = false
-
+view Slider(label: Str, reading: Str, range: (Int, Int, Int), amount: Int, edit touches: Touches, on.move: Int, ...input) {
   <div class="slider">
     <span aria-hidden="true">{label}</span>
     <b aria-hidden="true">{reading}</b>
@@ -101,10 +101,10 @@ view Slider(label: Str, reading: Str, range: (Int, Int, Int), amount: Int, on.mo
       step={range.2}
       value={amount}
       disabled={not session.can_bowl}
-      on.input={if not @is_scrolling { on.move(value) }}
-      on.pointercancel={@is_scrolling = event.touch or event.pen}
-      on.touchend={@is_scrolling = false}
-      on.touchcancel={@is_scrolling = false}
+      on.input={if @touches.may_move(label) { on.move(value) }}
+      on.pointercancel={@touches.cancel_on(label, event)}
+      on.touchend={@touches.lift_from(label)}
+      on.touchcancel={@touches.lift_from(label)}
       ...
     />
   </div>

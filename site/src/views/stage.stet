@@ -48,7 +48,7 @@ pub view Stage() {
   var resizes = 0
 
   // It has to go when the canvas does, since nothing would then hear the pointer lift.
-  var drag: Drag? = none
+  var drag = Drag()
 
   task paint {
     restart on @scene, @zoom, @tracks, @resizes
@@ -68,10 +68,10 @@ pub view Stage() {
       aria-label={@description}
       on.mount={ResizeObserver(_ => @resizes += 1).observe(element)}
       class.aimable={session.can_bowl}
-      on.pointerdown={dragging.start(edit @drag, event)}
-      on.pointermove={dragging.follow(@drag, event)}
-      on.pointerup={dragging.end(edit @drag, event, is_canceled: false)}
-      on.pointercancel={dragging.end(edit @drag, event, is_canceled: true)}
+      on.pointerdown={@drag.start(event)}
+      on.pointermove={@drag.follow(event)}
+      on.pointerup={@drag.end(event, is_canceled: false)}
+      on.pointercancel={@drag.end(event, is_canceled: true)}
     ></canvas>
     if session.can_bowl { <DeckMap/> }
     <div class="corner">
