@@ -107,7 +107,8 @@ dialog:has(.help) { width: 36rem }
   .alley:has(.play) > .scoreboard { order: 1 }
 }
 
-/* The controls go under the lane in an upright window, or if they'd leave it under 220 pixels. */
+/* The controls go under the lane in an upright window, or if they'd leave it under 220 pixels.
+   The 21.7rem is their 20rem, the 0.7rem gap, and the page's 0.5rem of padding on each side. */
 @media (max-width: 1000px) and (orientation: portrait), (width < calc(220px + 21.7rem)) {
   .play {
     /* On a short phone, the lane gives up some of its height to keep the buttons in view. */

@@ -120,7 +120,7 @@ test "whatever cuts a drag short, the pointer then moves the line only while it'
   expect readings(tab) != line
 }
 
-test "the map of the deck shows the pins that stand, and where the guide meets them" {
+test "the map of the deck shows the pins that stand, and where the dots meet them" {
   tab = open_alley()
   set_shot(tab, 1, 0, 12, 0)
   expect tab.texts(css("figcaption b")) == ["board 1.0"]

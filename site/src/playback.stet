@@ -15,9 +15,9 @@ const shown_spin = 0.4
 const slow_ticks = 44
 const slow_pace = 0.4
 
-// `number` is the ball's position among the game's deliveries. `guide` is the line that the player
+// `number` is the ball's position among the game's deliveries. `dots` is the line that the player
 // was shown, and is empty for the rival.
-pub data Playback { number: Size, delivery: Delivery, film: Film, guide: List<Vector> }
+pub data Playback { number: Size, delivery: Delivery, film: Film, dots: List<Vector> }
 
 // A stretch of the film, and how fast to show it.
 pub data Stretch { from: Int, to: Int, pace: F64 }
@@ -60,9 +60,10 @@ pub fn Playback.scene_at(self, tick: Int) -> Scene {
   Scene {
     pins: @deck_at(tick).pins,
     ball: Sphere { bowler, position: now.position, roll: now.roll, turned: turned * shown_spin },
-    guide: @guide,
+    dots: @dots,
     trail: so_far.map(it => it.position),
     trail_color: colors.of(bowler, 38),
+    is_aiming: tick == 0,
   }
 }
 

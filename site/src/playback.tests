@@ -5,7 +5,7 @@ import ./rules/shot { Shot }
 fn first_ball(shot: Shot) -> Playback {
   var game = Game(:house, 1)
   film = game.bowl(shot)
-  Playback { number: 0, delivery: game.deliveries[0], film, guide: [] }
+  Playback { number: 0, delivery: game.deliveries[0], film, dots: [] }
 }
 
 test "the film runs without a gap, and ends on the pins that were scored" (shot: Shot) {
@@ -22,7 +22,7 @@ test "the film runs without a gap, and ends on the pins that were scored" (shot:
 }
 
 test "a ball rumbles down the lane, and only the pins that it hits clatter" {
-  strike = first_ball(Pattern.house.tip)
+  strike = first_ball(Pattern.house.opening_line)
   on_the_way = strike.noises(0, strike.arrival())
   expect on_the_way.rumble > 0.0 and on_the_way.clatter == 0.0
   expect strike.noises(strike.arrival(), strike.end()) == Noises { rumble: 0.0, clatter: 1.0 }

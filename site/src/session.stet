@@ -90,7 +90,7 @@ fn deliver(shot: Shot) {
   number = @game.deliveries.size
   delivery = next.deliveries[number]
   dots = if delivery.bowler == :you { playback.line_of(aiming.dots) } else { [] }
-  await projector.show(Playback { number, delivery, film, guide: dots })
+  await projector.show(Playback { number, delivery, film, dots })
   @game = next
   await projector.linger()
 }

@@ -11,13 +11,15 @@ import ./pins
 import ./sphere { Sphere }
 import ./surface { Surface }
 
-// `guide` is where the shot would go on fresh oil, and `trail` is where the ball has really been.
+// `dots` is where the shot would go on fresh oil, and `trail` is where the ball has really been.
+// `is_aiming` holds until the ball has moved.
 pub data Scene {
   pins: List<Pin>,
   ball: Sphere?,
-  guide: List<Vector> = [],
+  dots: List<Vector> = [],
   trail: List<Vector> = [],
   trail_color: Text = "",
+  is_aiming: Bool = false,
 }
 
 pub fn Scene.paint(self, surface: Surface, zoom: F64, tracks: [Track]) {
@@ -40,17 +42,20 @@ pub fn Scene.paint(self, surface: Surface, zoom: F64, tracks: [Track]) {
   pen.global_alpha = 1
 
   paint_line(pen, camera, @trail, @trail_color)
-  paint_dots(pen, camera, @guide, has_rims: not tracks.is_empty())
+  has_rims = not tracks.is_empty()
+  paint_dots(pen, camera, @dots, has_rims)
   pen.global_alpha = 0.16
   @paint_pieces(pen, camera, mirror: -1.0)
   pen.global_alpha = 1
   @paint_pieces(pen, camera, mirror: 1.0)
 
   // The player aims by the last dot, so until the ball leaves, no pin may hide it.
-  if @trail.is_empty() {
-    paint_dots(pen, camera, @guide[max(@guide.size - 3, 0)..], has_rims: not tracks.is_empty())
-  }
+  if @is_aiming { paint_dots(pen, camera, last_stretch(@dots), has_rims) }
 }
+
+// The end of a line, which is painted to get its last dot. A dot is a dash, so it needs some line
+// to lie on. The last two places can be as good as the same, so this takes three.
+fn last_stretch(places: [Vector]) -> [Vector] { places[max(places.size - 3, 0)..] }
 
 // A pale rim sets each dot off from the tracks beneath it.
 fn paint_dots(pen: CanvasRenderingContext2D, camera: Camera, places: [Vector], has_rims: Bool) {

@@ -20,9 +20,9 @@ test "a place that's out of reach gets the widest angle" {
 }
 
 test "a board that's out of a shot's reach gets no aim" {
-  (fresh, tip) = (Pattern.house.fresh(), Pattern.house.tip)
-  expect quickly_at(17.7, Shot { ..tip, angle: 0 }, fresh) == tip
-  expect quickly_at(each(-1.0, 3.0, 41.0), tip, fresh) is none
+  (fresh, opening) = (Pattern.house.fresh(), Pattern.house.opening_line)
+  expect quickly_at(17.7, Shot { ..opening, angle: 0 }, fresh) == opening
+  expect quickly_at(each(-1.0, 3.0, 41.0), opening, fresh) is none
 }
 
 test "the angle nearest the pocket is found even where the search by halves stops short of it" {
@@ -51,5 +51,6 @@ test "the angle nearest any board is found, even far from where the search by ha
 }
 
 test "no angle is nearest to a board that's out of reach" {
-  expect exactly_at(each(-1.0, 3.0, 41.0), Pattern.house.tip, Pattern.house.fresh()) is none
+  expect exactly_at(each(-1.0, 3.0, 41.0), Pattern.house.opening_line, Pattern.house.fresh())
+    is none
 }

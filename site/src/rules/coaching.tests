@@ -75,7 +75,7 @@ test "the coach allows for 5 boards at most, either way, and then calls the line
 }
 
 test "a line that can't be aimed far enough is only called worn out from 6 boards" {
-  near_gutter = Shot { ..Pattern.house.tip, board: 10 }
+  near_gutter = Shot { ..Pattern.house.opening_line, board: 10 }
   expect said_after(near_gutter, 46)
     == "This line can't be aimed far enough right to allow for the drift. Move to boards that no ball has used."
   expect said_after(near_gutter, 47) == worn_out
@@ -91,7 +91,7 @@ test "only a line that's worn out or can't be aimed calls for a move" {
     (0, 20, 0, false),
   )
 
-  advice = advice_after(Shot { ..Pattern.house.tip, board, spin }, tenths, Pattern.house.fresh())
+  advice = advice_after(Shot { ..Pattern.house.opening_line, board, spin }, tenths, Pattern.house.fresh())
   expect advice.calls_for_a_move() == expected
 }
 
@@ -112,7 +112,7 @@ test "a line is named only if it shows at least a tenth less traffic than the on
   ]
 }
 
-// A slow model, from the ticket's words and the rule that the coach never names 6 boards.
+// A slow model, from README.md's rules for the coach's button.
 fn plain_offer(game: Game) -> (Int, Shot)? {
   last = try game.deliveries.last_where(it => it.bowler == :you and it.rack.size == 10)
   (bowled, fresh) = (last.shot, game.pattern.fresh())
@@ -148,7 +148,7 @@ test "the offer agrees with a slow model and with the coach's panel, at any poin
   balls: Balls,
 ) {
   set_time_limit(120s)
-  line = each(pattern.tip, style, trials.aimed_at(style.pocket(), style, pattern))
+  line = each(pattern.opening_line, style, trials.aimed_at(style.pocket(), style, pattern))
   var game = Game(pattern, seed)
   expect offer_in(game) is none
   while game.deliveries.size < balls and game.turn() is some(bowler) {
@@ -194,7 +194,7 @@ test "wherever the coach says to aim the dots, some angle takes them there" (
   seed: u32,
 ) {
   set_time_limit(120s)
-  line = each(pattern.tip, trials.aimed_at(style.pocket(), style, pattern))
+  line = each(pattern.opening_line, trials.aimed_at(style.pocket(), style, pattern))
   (game, fresh) = (trials.played(pattern, line, seed), pattern.fresh())
   reached = List
     .filled_by(401, step => Run.of(Shot { ..line, angle: 2 * step - 400 }, fresh))
@@ -235,7 +235,7 @@ fn squares(run: Run) -> List<(Int, Int)> {
 
 // The opening line, moved and aimed as the coach's latest words say.
 fn coached_line(game: Game) -> Shot {
-  latest = game.latest_strike_ball(:you) else return game.pattern.tip
+  latest = game.latest_strike_ball(:you) else return game.pattern.opening_line
   bowled = game.deliveries[latest].shot
   said = said_in(game, latest)
   if said.contains("Move to boards") { return moved_line(game, bowled) }
@@ -258,7 +258,7 @@ test "following the coach scores well above ignoring the oil" {
 
     coached = game.side(:you).card.total()
     over_straight += coached - trials.played(pattern, straight, seed).side(:you).card.total()
-    over_opening += coached - trials.played(pattern, pattern.tip, seed).side(:you).card.total()
+    over_opening += coached - trials.played(pattern, pattern.opening_line, seed).side(:you).card.total()
   }
 
   expect over_straight / 20 >= 20 and over_opening / 20 >= 20

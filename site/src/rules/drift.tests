@@ -11,7 +11,7 @@ fn after(shots: [Shot]) -> Game {
 }
 
 test "the first ball of a game doesn't drift" {
-  drift = Drift.of(after([Pattern.house.tip]), 0)
+  drift = Drift.of(after([Pattern.house.opening_line]), 0)
   expect (drift.from_drying, drift.from_smearing, drift.percent_dried) == (0, 0, 0)
   expect drift.left_on_fresh == []
 }
@@ -34,7 +34,7 @@ test "the missing oil is put down to whoever took it" {
 
 test "drying adds to a hook and smears take from it, whichever way it turns" {
   (shot, leftward) =
-    each((Pattern.house.tip, 1), (Shot { board: 20, angle: -220, speed: 17, spin: 325 }, -1))
+    each((Pattern.house.opening_line, 1), (Shot { board: 20, angle: -220, speed: 17, spin: 325 }, -1))
   drift = Drift.of(after(List.filled(10, shot)), 9)
   expect drift.from_drying * leftward > 30 and drift.from_smearing * leftward < 0
 

@@ -12,7 +12,8 @@ test "less traffic comes first, then the nearer board, and then the lower number
   expect least_used([], 20) is none
 }
 
-// A slow model, from the ticket's words. `bowled` has each ball's run as the game gave it.
+// A slow model, from README.md's rules for traffic and Fresh line. `bowled` has each ball's run as
+// the game gave it.
 fn plain_traffic(line: Shot, pattern: Pattern, bowled: [Run]) -> Int {
   dots = Run.of(line, pattern.fresh()).track()
   tracks = bowled.map(run => run.track())

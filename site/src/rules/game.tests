@@ -28,12 +28,14 @@ test "the rival's ball moves the oil just as the player's does" {
   expect by_rival.oil.at(20, 10) < Pattern.house.fresh().at(20, 10) and by_rival.oil.at(50, 10) > 0
 }
 
-test "each pattern's tip strikes on fresh oil, and slowly stops working" {
+test "each pattern's opening line strikes on fresh oil, and slowly stops working" {
   pattern = each(Pattern.house, Pattern.short, Pattern.long)
   var game = Game(pattern, 1), entries = List<F64>()
   while game.turn() is some(bowler) {
     if bowler == :you and game.rack().size == 10 {
-      entries.push(game.bowl(pattern.tip).run.entry_board() else panic("it's in the gutter"))
+      entries.push(
+        game.bowl(pattern.opening_line).run.entry_board() else panic("it's in the gutter")
+      )
     } else {
       _ = game.bowl(gutter_ball)
     }

@@ -5,8 +5,8 @@ import ./oil { Coat, Oil }
 import ./shot { Shot }
 
 // Each runs for `feet`, with a coat of `middle` drops that thins to `edge` beside the gutters. Its
-// `tip` is a line that finds the pocket while the oil is fresh.
-pub table Pattern | label: Str | feet: Int | middle: Int | edge: Int | tip: Shot {
+// `opening_line` finds the pocket while the oil is fresh.
+pub table Pattern | label: Str | feet: Int | middle: Int | edge: Int | opening_line: Shot {
   house           | "House"    | 40        | 950         | 450       | Shot { board: 20, angle: 220, speed: 17, spin: -325 }
   short           | "Short"    | 34        | 1000        | 750       | Shot { board: 17, angle: 236, speed: 17, spin: -325 }
   long            | "Long"     | 45        | 800         | 620       | Shot { board: 15, angle: 114, speed: 18, spin: -300 }

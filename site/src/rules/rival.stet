@@ -22,6 +22,8 @@ pub Rival is Json
 // They practice their first ball more than their spares.
 const spare_wobble = 2.0
 
+// They move their feet sooner than aim wider than this. It's five of Dot's wobbles short of the
+// widest angle, so a ball has room to stray either way.
 const comfortable_angle = 340
 
 // The ball meets the front pin at most this many inches off center, to send it into the others.
@@ -38,10 +40,10 @@ pub fn Rival.next_shot(self, game: Game) -> Shot {
   planned.nudged(angle: stray.round().to_int_clamped(-100, 100))
 }
 
-// If their own line can't reach the pocket any more, they fall back on the pattern's tip.
+// If their own line can't reach the pocket any more, they fall back on the pattern's opening line.
 fn Rival.strike_shot(self, game: Game) -> Shot {
-  (oil, tip) = (@remembered_oil(game), game.pattern.tip)
-  line_to_pocket(@style(game), oil) else line_to_pocket(tip, oil) else tip
+  (oil, opening) = (@remembered_oil(game), game.pattern.opening_line)
+  line_to_pocket(@style(game), oil) else line_to_pocket(opening, oil) else opening
 }
 
 // When a line needs too much angle, or can't get there at all, they move their feet toward the side
@@ -68,10 +70,10 @@ fn Rival.style(self, game: Game) -> Shot {
 
 // The player's latest first ball, if it was a strong hook that knocked most of the pins down.
 fn borrowed_line(game: Game) -> Shot {
-  latest = game.latest_strike_ball(:you) else return game.pattern.tip
+  latest = game.latest_strike_ball(:you) else return game.pattern.opening_line
   yours = game.deliveries[latest]
   is_strong = yours.shot.spin.abs() >= 250 and yours.shot.drives()
-  if is_strong and yours.felled() >= 7 { yours.shot } else { game.pattern.tip }
+  if is_strong and yours.felled() >= 7 { yours.shot } else { game.pattern.opening_line }
 }
 
 fn spare_shot(standing: [pin.Number], game: Game) -> Shot {

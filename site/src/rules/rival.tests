@@ -3,11 +3,11 @@ import ./game { Bowler }
 import ./pattern { Pattern }
 import ./trials
 
-// The player stays on the pattern's tip for every ball.
+// The player stays on the pattern's opening line for every ball.
 fn played(rival: Rival, seed: u32, pattern: Pattern = :house) -> Game {
   var game = Game(pattern, seed)
   while game.turn() is some(bowler) {
-    _ = game.bowl(if bowler == :you { pattern.tip } else { rival.next_shot(game) })
+    _ = game.bowl(if bowler == :you { pattern.opening_line } else { rival.next_shot(game) })
   }
 
   game
@@ -31,14 +31,14 @@ test "a player who bowls the opening line even at spares seldom beats Rex on Hou
   expect games.count(game => game.side(:you).card.total() > game.side(:rival).card.total()) <= 2
 }
 
-// The player stays on the pattern's tip for each full rack, and aims spares as well as a rival
+// The player stays on the pattern's opening line for each full rack, and aims spares as well as a rival
 // would with a steady hand.
 fn played_with_spares(pattern: Pattern, seed: u32) -> Game {
   var game = Game(pattern, seed)
   while game.turn() is some(bowler) {
     standing = game.side(:you).standing
     _ = game.bowl(match bowler {
-      :you if standing.size == 10 => pattern.tip
+      :you if standing.size == 10 => pattern.opening_line
       :you => spare_shot(standing, game)
       :rival => Rival.rex.next_shot(game)
     })
@@ -57,7 +57,7 @@ test "with spares aimed, the opening line seldom outscores Rex in frames 6–10"
   games = List.filled_by(trials.games, seed => played_with_spares(pattern, u32(seed)))
   expect 3 * games.count(game => lead_after(game, 10) > lead_after(game, 5)) <= games.size
 
-  // On Short its early lead is usually enough to win, which README.md raises as a question.
+  // On Short its early lead is usually enough to win, and README.md's rule allows that.
   if pattern != :short {
     expect 2 * games.count(game => lead_after(game, 10) > 0) < games.size
   }

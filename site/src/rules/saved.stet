@@ -127,7 +127,7 @@ test "a game comes back from its saved text after every ball, to the last" {
   (pattern, rival) = each((Pattern.house, Rival.vera), (Pattern.short, Rival.rex))
   var game = Game(pattern, u32.max_value())
   while game.turn() is some(bowler) {
-    _ = game.bowl(if bowler == :you { pattern.tip } else { rival.next_shot(game) })
+    _ = game.bowl(if bowler == :you { pattern.opening_line } else { rival.next_shot(game) })
     saved = json.decode<SavedGame>(json.encode(SavedGame.of(game, rival)))
     expect saved.replayed() == game and saved.rival == rival
   }

@@ -34,19 +34,19 @@ test "the hooks whose drift Rex's smears come nearest to canceling don't keep wi
 
 test "each pattern's opening line strikes at least three times in four" {
   pattern = each(Pattern.house, Pattern.short, Pattern.long)
-  expect 4 * strikes(pattern.tip, pattern.fresh()) >= 3 * racks
+  expect 4 * strikes(pattern.opening_line, pattern.fresh()) >= 3 * racks
 }
 
 test "each opening line strikes at least half the time early on, and doesn't keep winning" {
   set_time_limit(180s)
   pattern = each(Pattern.house, Pattern.short, Pattern.long)
-  tally = Tally.of(pattern, pattern.tip)
+  tally = Tally.of(pattern, pattern.opening_line)
   expect 2 * tally.early >= tally.frames and not tally.keeps_winning()
 }
 
 test "a ball with no spin picks up the 10 pin, on fresh oil and in the tenth frame" {
   pattern = each(Pattern.house, Pattern.short, Pattern.long)
-  tenth = played(pattern, pattern.tip, 1).deliveries.first_where(it => it.frame == 9)
+  tenth = played(pattern, pattern.opening_line, 1).deliveries.first_where(it => it.frame == 9)
   oil: Oil = each(pattern.fresh(), tenth?.oil else panic("no tenth frame"))
   aimed = aim.quickly_through(pin.spot(10), Shot { ..shot.straight_ball, speed: each(12, 22) }, oil)
   var rng = random.new(1)
@@ -87,7 +87,7 @@ test "no line keeps winning if it's never changed" (pattern: Pattern, line: Shot
 // something to find.
 test "the search for a line that strikes too often agrees with a full count" {
   fresh = Pattern.house.fresh()
-  lines = List.filled_by(21, step => Pattern.house.tip.nudged(angle: 3 * (step - 10)))
+  lines = List.filled_by(21, step => Pattern.house.opening_line.nudged(angle: 3 * (step - 10)))
   found = lines.filter(line => strikes_over_a_third(line, fresh))
   expect found == lines.filter(line => 3 * strikes(line, fresh) > racks)
   expect 0 < found.size < lines.size
@@ -99,7 +99,7 @@ fn played_by_a_seer(seed: Int) -> Game {
   var game = Game(:short, u32(seed))
   while game.turn() is some(bowler) {
     _ = game.bowl(match bowler {
-      :you => stubborn_shot(game, aim.quickly_through(pocket, Pattern.short.tip, game.oil))
+      :you => stubborn_shot(game, aim.quickly_through(pocket, Pattern.short.opening_line, game.oil))
       :rival => Rival.rex.next_shot(game)
     })
   }

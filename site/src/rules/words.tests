@@ -16,7 +16,7 @@ expect final_score(180, 180, "Rex") == "A tie, at 180 each"
 // The first ball of a game, which strikes, with no drift.
 fn opener() -> (Delivery, Drift) {
   var game = Game(:house, 1)
-  _ = game.bowl(game.pattern.tip)
+  _ = game.bowl(game.pattern.opening_line)
   (game.deliveries[0], Drift.of(game, 0))
 }
 
@@ -47,7 +47,7 @@ test "a ball on fresh oil has nothing to explain" {
 }
 
 test "a track that's smeared but hardly dried isn't called fresh" {
-  game = trials.played(:house, Pattern.house.tip, 12)
+  game = trials.played(:house, Pattern.house.opening_line, 12)
   (rexs, drift) = (game.deliveries[1], Drift.of(game, 1))
   expect verdict(drift) == "Drifted 0.7 boards right"
   expect explanation(drift, rexs, "Rex")[0] == "Its track had lost hardly any oil."
@@ -60,7 +60,7 @@ test "in any game, a ball's explanation agrees with itself and with its verdict"
   seed: u32,
 ) {
   set_time_limit(120s)
-  line = each(pattern.tip, trials.aimed_at(style.pocket(), style, pattern))
+  line = each(pattern.opening_line, trials.aimed_at(style.pocket(), style, pattern))
   game = trials.played(pattern, line, seed, rival: rival)
   for number, delivery in game.deliveries {
     drift = Drift.of(game, number)

@@ -55,13 +55,13 @@ test "a line that's never changed drifts left, and the coach says to aim right" 
 }
 
 test "the coach doesn't send the dots off the lane once a line has dried out" {
-  tab = open_saved(game_after(:house, 2, List.filled(28, Pattern.house.tip)), :rex)
+  tab = open_saved(game_after(:house, 2, List.filled(28, Pattern.house.opening_line)), :rex)
   expect coach(tab)[1] == "Drifted 21.8 boards left"
   expect coach(tab)[3] == worn_out
 }
 
 test "the coach calls the opening line worn out once it drifts 8 boards on Long" {
-  shots = trials.played(:long, Pattern.long.tip, 1).deliveries.map(it => it.shot)
+  shots = trials.played(:long, Pattern.long.opening_line, 1).deliveries.map(it => it.shot)
   tab = open_saved(game_after(:long, 1, shots[..18]), :rex)
   expect coach(tab)[0].starts_with("Frame 7")
   expect coach(tab)[1..] == [
@@ -106,7 +106,7 @@ test "the coach names no line if no board will do, while a ball rolls, or at a s
 }
 
 test "the coach also names the fresh line when the player's can't be aimed far enough" {
-  near_gutter = trials.aimed_at(17.7, Pattern.house.tip.nudged(board: -10), :house)
+  near_gutter = trials.aimed_at(17.7, Pattern.house.opening_line.nudged(board: -10), :house)
   whole = trials.played(:house, near_gutter, 1)
   shots = whole.deliveries.map(it => it.shot)
   next_rack = whole.deliveries.find_where(it => it.frame == 3) else panic("no such frame")

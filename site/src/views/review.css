@@ -97,7 +97,7 @@ figcaption i {
 .lifted { background: rgb(255 150 50) }
 .oily { background: rgb(110 140 255) }
 .path { border-top: 3px solid var(--bowler) }
-.guide { border-top: 3px dotted white }
+.dots { border-top: 3px dotted white }
 
 .balls {
   display: flex;

@@ -108,7 +108,7 @@ view Legend(layer: Layer, delivery: Delivery) {
       <span><i class="oily"></i>"Oil"</span>
     }
     <span><i class="path"></i>"This ball"</span>
-    <span><i class="guide"></i>"On fresh oil"</span>
+    <span><i class="dots"></i>"On fresh oil"</span>
   </figcaption>
 }
 

@@ -62,8 +62,10 @@ test "a whole game ends with a map of each frame's oil" {
   expect color_on_map(tab, 35.0, 50.5).b < 70
 }
 
-// Both bowlers stay on the tip all game, so it drifts a long way.
-fn stubborn() -> Game { game_after(:house, 2, List.filled(42, Pattern.house.tip)) }
+// Both bowlers stay on the opening line all game, so it drifts a long way.
+fn stubborn() -> Game {
+  game_after(:house, 2, List.filled(42, Pattern.house.opening_line))
+}
 
 test "each frame lists its balls, and draws and explains the one that's chosen" {
   game = stubborn()

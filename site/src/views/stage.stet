@@ -17,7 +17,7 @@ import /site/src/session
 import ./deck_map { DeckMap }
 import ./shield
 
-live guide = playback.line_of(aiming.dots)
+live dotted_line = playback.line_of(aiming.dots)
 
 live scene = match projector.playing {
   some(shown) => shown.scene_at(projector.tick)
@@ -26,7 +26,8 @@ live scene = match projector.playing {
     Scene {
       pins: session.game.rack(),
       ball: Sphere { bowler: :you, position, roll },
-      guide: @guide,
+      dots: @dotted_line,
+      is_aiming: true,
     }
   }
   none => Scene { pins: session.game.rack(), ball: none }

@@ -29,25 +29,25 @@ fn shows_ball(tab: BrowserTab, x: F64) -> Bool {
   color.b > color.r + 30
 }
 
-// Whether any of the guide's dark dots lie along a few inches of a board.
-fn shows_guide(tab: BrowserTab, x: F64) -> Bool {
+// Whether any of the dark dots lie along a few inches of a board.
+fn shows_dots(tab: BrowserTab, x: F64) -> Bool {
   List
     .filled_by(12, step => color_of(tab, Vector { x, y: 300.0 + F64(step) * 2.0 }))
     .any(color => color.b > color.r)
 }
 
-test "the lane shows the ball on its board, the guide ahead of it and the pins that stand" {
+test "the lane shows the ball on its board, the dots ahead of it and the pins that stand" {
   tab = open_alley()
   expect shows_ball(tab, 0.0) and shows_pin(tab, 7) and shows_pin(tab, 10)
   set_shot(tab, 1, 0, 12, 0)
   expect shows_ball(tab, 20.2) and not shows_ball(tab, 0.0)
-  expect shows_guide(tab, 20.2) and not shows_guide(tab, 0.0)
+  expect shows_dots(tab, 20.2) and not shows_dots(tab, 0.0)
   bowl(tab)
   wait(300ms)
   expect shows_pin(tab, 7) and not shows_pin(tab, 10)
 }
 
-test "during a game, neither the lane nor the guide gives the oil away" {
+test "during a game, neither the lane nor the dots give the oil away" {
   hook = Shot { board: 12, angle: 200, speed: 17, spin: -150 }
   fresh = open_saved(game_after(:house, 3, []), :rex)
   set_shot(fresh, 12, 200, 17, -150)
@@ -174,7 +174,7 @@ test "the dots are dark with pale rims where a whole game's tracks are thickest"
   tab = open_kept(28)
   tab.click("Tracks")
   wait(300ms)
-  dots = Run.of(kept_game(0).pattern.tip, kept_game(0).oil)
+  dots = Run.of(kept_game(0).pattern.opening_line, kept_game(0).oil)
   colors = List.filled_by(16, step => {
     y = 250.0 + F64(step) * 1.5
     color_of(tab, Vector { x: dots.x_at(y), y })
