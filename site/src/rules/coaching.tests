@@ -1,4 +1,3 @@
-import ./rival { Rival }
 import ./trials
 import ./words
 
@@ -91,7 +90,8 @@ test "only a line that's worn out or can't be aimed calls for a move" {
     (0, 20, 0, false),
   )
 
-  advice = advice_after(Shot { ..Pattern.house.opening_line, board, spin }, tenths, Pattern.house.fresh())
+  advice =
+    advice_after(Shot { ..Pattern.house.opening_line, board, spin }, tenths, Pattern.house.fresh())
   expect advice.calls_for_a_move() == expected
 }
 
@@ -149,13 +149,8 @@ test "the offer agrees with a slow model and with the coach's panel, at any poin
 ) {
   set_time_limit(120s)
   line = each(pattern.opening_line, style, trials.aimed_at(style.pocket(), style, pattern))
-  var game = Game(pattern, seed)
-  expect offer_in(game) is none
-  while game.deliveries.size < balls and game.turn() is some(bowler) {
-    next = if bowler == :you { trials.stubborn_shot(game, line) } else { Rival.rex.next_shot(game) }
-    _ = game.bowl(next)
-  }
-
+  expect offer_in(Game(pattern, seed)) is none
+  game = trials.played_by(pattern, seed, now => trials.stubborn_shot(now, line), balls: balls)
   offer = offer_in(game)
   expect offer.map(it => (it.boards, it.shot)) == plain_offer(game)
 
@@ -248,17 +243,11 @@ test "following the coach scores well above ignoring the oil" {
   straight = Shot { board: 18, angle: 0, speed: 22, spin: 0 }
   var over_straight = 0, over_opening = 0
   for seed in 0..20 {
-    var game = Game(pattern, u32(seed))
-    while game.turn() is some(bowler) {
-      _ = game.bowl(match bowler {
-        :you => trials.stubborn_shot(game, coached_line(game))
-        :rival => Rival.rex.next_shot(game)
-      })
-    }
-
+    game = trials.played_by(pattern, seed, now => trials.stubborn_shot(now, coached_line(now)))
     coached = game.side(:you).card.total()
     over_straight += coached - trials.played(pattern, straight, seed).side(:you).card.total()
-    over_opening += coached - trials.played(pattern, pattern.opening_line, seed).side(:you).card.total()
+    over_opening += coached
+      - trials.played(pattern, pattern.opening_line, seed).side(:you).card.total()
   }
 
   expect over_straight / 20 >= 20 and over_opening / 20 >= 20

@@ -1,4 +1,3 @@
-import ./game { Game }
 import ./rival { Rival }
 import ./trials
 
@@ -51,11 +50,15 @@ test "traffic and Fresh line agree with a slow model, at any point of any game" 
   balls: Balls,
 ) {
   set_time_limit(180s)
-  var game = Game(pattern, 1), bowled = List<Run>()
-  while bowled.size < balls and game.turn() is some(bowler) {
-    next = if bowler == :you { yours[1 + bowled.size % 3] } else { rival.next_shot(game) }
-    bowled.push(game.bowl(next).run)
-  }
+  var bowled = List<Run>()
+  game = trials.played_by(
+    pattern,
+    1,
+    now => yours[1 + now.deliveries.size % 3],
+    rival: rival,
+    watch: (_, run) => bowled.push(run),
+    balls: balls,
+  )
 
   (line, earlier) = (yours[0], track.all_in(game))
   expect traffic.on(Run.of(line, pattern.fresh()), pattern, earlier)

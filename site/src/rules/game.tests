@@ -1,3 +1,5 @@
+import ./trials
+
 const gutter_ball = Shot { board: 1, angle: 400, speed: 22, spin: 0 }
 
 fn bowlers(game: Game) -> List<Bowler> { game.deliveries.map(it => it.bowler) }
@@ -30,16 +32,14 @@ test "the rival's ball moves the oil just as the player's does" {
 
 test "each pattern's opening line strikes on fresh oil, and slowly stops working" {
   pattern = each(Pattern.house, Pattern.short, Pattern.long)
-  var game = Game(pattern, 1), entries = List<F64>()
-  while game.turn() is some(bowler) {
-    if bowler == :you and game.rack().size == 10 {
-      entries.push(
-        game.bowl(pattern.opening_line).run.entry_board() else panic("it's in the gutter")
-      )
-    } else {
-      _ = game.bowl(gutter_ball)
-    }
-  }
+  var game = Game(pattern, 1)
+  trials.play_out(edit game, (now, bowler) => {
+    if bowler == :you and now.rack().size == 10 { pattern.opening_line } else { gutter_ball }
+  })
+
+  entries = game.deliveries
+    .filter(it => it.bowler == :you and it.rack.size == 10)
+    .map(it => Run.of(it.shot, it.oil).entry_board() else panic("it's in the gutter"))
 
   expect game.deliveries[0].felled() == 10
   expect entries[0].is_near(17.7, 0.3) and entries[1].is_near(17.7, 0.8)
@@ -54,7 +54,8 @@ test "in any game the turns go frame by frame, and the cards add up to the pins"
 ) {
   set_time_limit(120s)
   var game = Game(:short, seed)
-  while game.turn() is not none { _ = game.bowl(shots[game.deliveries.size % 4]) }
+  trials.play_out(edit game, (now, _) => shots[now.deliveries.size % 4])
+  expect game.turn() is none
   expect game.deliveries.map(it => (it.frame, Int(it.bowler))).is_sorted()
   for bowler in Bowler.all {
     felled = game.deliveries.filter(it => it.bowler == bowler).map(it => it.felled())

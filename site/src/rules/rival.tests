@@ -3,19 +3,14 @@ import ./game { Bowler }
 import ./pattern { Pattern }
 import ./trials
 
-// The player stays on the pattern's opening line for every ball.
-fn played(rival: Rival, seed: u32, pattern: Pattern = :house) -> Game {
-  var game = Game(pattern, seed)
-  while game.turn() is some(bowler) {
-    _ = game.bowl(if bowler == :you { pattern.opening_line } else { rival.next_shot(game) })
-  }
-
-  game
+// The player bowls the opening line at every ball, even at a spare.
+fn played_without_spares(rival: Rival, seed: Int, pattern: Pattern = :house) -> Game {
+  trials.played_by(pattern, seed, _ => pattern.opening_line, rival: rival)
 }
 
 fn average(rival: Rival, pattern: Pattern) -> Int {
   List
-      .filled_by(8, seed => played(rival, u32(seed), pattern: pattern))
+      .filled_by(8, seed => played_without_spares(rival, seed, pattern: pattern))
       .sum(game => game.side(:rival).card.total())
     / 8
 }
@@ -27,24 +22,17 @@ test "Dot is the easiest to beat and Vera the hardest, on every pattern" {
 }
 
 test "a player who bowls the opening line even at spares seldom beats Rex on House" {
-  games = List.filled_by(12, seed => played(:rex, u32(seed)))
+  games = List.filled_by(12, seed => played_without_spares(:rex, seed))
   expect games.count(game => game.side(:you).card.total() > game.side(:rival).card.total()) <= 2
 }
 
-// The player stays on the pattern's opening line for each full rack, and aims spares as well as a rival
-// would with a steady hand.
-fn played_with_spares(pattern: Pattern, seed: u32) -> Game {
-  var game = Game(pattern, seed)
-  while game.turn() is some(bowler) {
+// The player bowls the opening line at each full rack, and aims spares as well as a rival would
+// with a steady hand.
+fn played_with_spares(pattern: Pattern, seed: Int) -> Game {
+  trials.played_by(pattern, seed, game => {
     standing = game.side(:you).standing
-    _ = game.bowl(match bowler {
-      :you if standing.size == 10 => pattern.opening_line
-      :you => spare_shot(standing, game)
-      :rival => Rival.rex.next_shot(game)
-    })
-  }
-
-  game
+    if standing.size == 10 { pattern.opening_line } else { spare_shot(standing, game) }
+  })
 }
 
 fn lead_after(game: Game, frames: Size) -> Int {
@@ -54,7 +42,7 @@ fn lead_after(game: Game, frames: Size) -> Int {
 test "with spares aimed, the opening line seldom outscores Rex in frames 6–10" {
   set_time_limit(180s)
   pattern = each(Pattern.house, Pattern.short, Pattern.long)
-  games = List.filled_by(trials.games, seed => played_with_spares(pattern, u32(seed)))
+  games = List.filled_by(trials.games, seed => played_with_spares(pattern, seed))
   expect 3 * games.count(game => lead_after(game, 10) > lead_after(game, 5)) <= games.size
 
   // On Short its early lead is usually enough to win, and README.md's rule allows that.
@@ -71,42 +59,35 @@ test "a fast, straight ball loses to Rex more often than not" {
   expect games.count(game => game.side(:you).card.total() > game.side(:rival).card.total()) < 15
 }
 
-test "Vera takes the player's line if it works, and not if it doesn't" {
+// A game on House in which the player has bowled one frame on this line.
+fn after_first_frame(line: Shot) -> Game {
   var game = Game(:house, 1)
-  own_line = Shot { board: 24, angle: 244, speed: 17, spin: -325 }
-  while game.turn() == Bowler.you { _ = game.bowl(own_line) }
-  expect Rival.vera.next_shot(game).board == 24
+  while game.turn() == Bowler.you { _ = game.bowl(line) }
+  game
+}
 
-  game = Game(:house, 1)
-  while game.turn() == Bowler.you { _ = game.bowl(Shot { ..own_line, angle: -400 }) }
-  expect Rival.vera.next_shot(game).board == 20
+test "Vera takes the player's line if it works, and not if it doesn't" {
+  own_line = Shot { board: 24, angle: 244, speed: 17, spin: -325 }
+  expect Rival.vera.next_shot(after_first_frame(own_line)).board == 24
+  expect Rival.vera.next_shot(after_first_frame(Shot { ..own_line, angle: -400 })).board == 20
 }
 
 test "Vera leaves a hook that's too weak for its speed, however many pins it felled" {
-  var game = Game(:house, 1)
   weak = trials.aimed_at(17.7, Shot { board: 12, angle: 0, speed: 22, spin: -250 }, :house)
-  while game.turn() == Bowler.you { _ = game.bowl(weak) }
+  game = after_first_frame(weak)
   expect game.deliveries[0].felled() >= 7 and Rival.vera.next_shot(game).board == 20
 }
 
 test "the same seed gives the same game, and another gives a different one" {
-  expect played(:rex, 5).deliveries == played(:rex, 5).deliveries
-  expect played(:rex, 5).oil != played(:rex, 6).oil
+  expect played_without_spares(:rex, 5).deliveries == played_without_spares(:rex, 5).deliveries
+  expect played_without_spares(:rex, 5).oil != played_without_spares(:rex, 6).oil
 }
 
 test "Vera doesn't follow a line along the edge into the gutter" {
-  var game = Game(:house, 1)
   line = trials.aimed_at(17.7, Shot { board: 4, angle: 0, speed: 18, spin: -275 }, :house)
-  while game.turn() is some(bowler) {
-    shot = if bowler == :you {
-      trials.stubborn_shot(game, line)
-    } else {
-      Rival.vera.next_shot(game)
-    }
-
-    is_her_strike_ball = bowler == :rival and game.rack().size == 10
-    run = game.bowl(shot).run
-    if is_her_strike_ball { expect run.entry_board() is not none }
+  for it in trials.played(:house, line, 1, rival: :vera).deliveries {
+    is_her_strike_ball = it.bowler == :rival and it.rack.size == 10
+    if is_her_strike_ball { expect Run.of(it.shot, it.oil).entry_board() is not none }
   }
 }
 
@@ -123,14 +104,11 @@ test "whatever line the player bowls, a rival aims each full rack's ball at the 
   rival = each(Rival.dot, Rival.rex, Rival.vera)
   hook = Shot { ..style, spin: if style.spin > 0 { spin } else { -spin } }
   line = trials.aimed_at(hook.pocket(), hook, pattern)
-  var game = Game(pattern, seed)
-  while game.turn() is some(bowler) {
-    if bowler == :rival and game.rack().size == 10 {
+  _ = trials.played_by(pattern, seed, _ => line, rival: rival, watch: (game, _) => {
+    if game.turn() == Bowler.rival and game.rack().size == 10 {
       planned = rival.strike_shot(game)
       reached = Run.of(planned, rival.remembered_oil(game)).entry_board()
       expect reached is some(board) and board.is_near(planned.pocket(), 1.0)
     }
-
-    _ = game.bowl(if bowler == :you { line } else { rival.next_shot(game) })
-  }
+  })
 }

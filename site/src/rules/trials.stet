@@ -3,7 +3,7 @@ import random
 import ./aim
 import ./ball { Run }
 import ./deck { Crash }
-import ./game { Game }
+import ./game { Bowler, Game }
 import ./lane
 import ./oil { Oil }
 import ./pattern { Pattern }
@@ -26,14 +26,48 @@ pub fn strikes(line: Shot, oil: Oil) -> Int {
   List.filled_by(racks, seed => is_strike(run, oil, seed)).count(it => it)
 }
 
-// The player bowls `line` at every full rack, and a straight ball at the front pin of every spare.
-pub fn played(pattern: Pattern, line: Shot, seed: Int, rival: Rival = :rex) -> Game {
-  var game = Game(pattern, u32(seed))
-  while game.turn() is some(bowler) {
-    _ = game.bowl(if bowler == :you { stubborn_shot(game, line) } else { rival.next_shot(game) })
+// Each bowler has at most 21.
+const most_balls = 42
+
+// Plays a game turn by turn, until it's over or has this many balls. `choose` gives each shot, and
+// `watch` is then shown the game and that ball's run.
+pub fn play_out(
+  edit game: Game,
+  choose: fn(Game, Bowler) -> Shot,
+  watch: fn(Game, Run) = ignore,
+  balls: Size = most_balls,
+) {
+  while game.deliveries.size < balls and game.turn() is some(bowler) {
+    film = game.bowl(choose(game, bowler))
+    watch(game, film.run)
   }
+}
+
+pub fn ignore(_: Game, _: Run) {}
+
+// A new game against a rival, in which `yours` gives each of the player's shots.
+pub fn played_by(
+  pattern: Pattern,
+  seed: Int,
+  yours: fn(Game) -> Shot,
+  rival: Rival = :rex,
+  watch: fn(Game, Run) = ignore,
+  balls: Size = most_balls,
+) -> Game {
+  var game = Game(pattern, u32(seed))
+  play_out(
+    edit game,
+    (now, bowler) => if bowler == :you { yours(now) } else { rival.next_shot(now) },
+    watch: watch,
+    balls: balls,
+  )
 
   game
+}
+
+// The player bowls `line` at every full rack, and a straight ball at the front pin of every spare.
+pub fn played(pattern: Pattern, line: Shot, seed: Int, rival: Rival = :rex) -> Game {
+  played_by(pattern, seed, game => stubborn_shot(game, line), rival: rival)
 }
 
 pub fn stubborn_shot(game: Game, line: Shot) -> Shot {

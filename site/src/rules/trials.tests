@@ -95,16 +95,8 @@ test "the search for a line that strikes too often agrees with a full count" {
 
 // The player sees the oil, and aims the opening line afresh at every full rack.
 fn played_by_a_seer(seed: Int) -> Game {
-  pocket = lane.entry_place(lane.pocket)
-  var game = Game(:short, u32(seed))
-  while game.turn() is some(bowler) {
-    _ = game.bowl(match bowler {
-      :you => stubborn_shot(game, aim.quickly_through(pocket, Pattern.short.opening_line, game.oil))
-      :rival => Rival.rex.next_shot(game)
-    })
-  }
-
-  game
+  (pocket, line) = (lane.entry_place(lane.pocket), Pattern.short.opening_line)
+  played_by(:short, seed, game => stubborn_shot(game, aim.quickly_through(pocket, line, game.oil)))
 }
 
 test "the search for a line that keeps winning finds a player who can see the oil" {
