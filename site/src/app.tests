@@ -1,8 +1,9 @@
 import test_tabs { BrowserTab, becomes_true, css, role, wait }
 import ./helpers {
-  are_tracks_on, bowl, game_after, lost_game_notice, open_alley, open_kept_on_touch_screen,
-  open_saved, open_stored, readings, set_shot,
+  are_tracks_on, lost_game_notice, open_alley, open_kept_on_touch_screen, open_saved, open_stored,
+  readings, set_shot,
 }
+import ./rules/fixtures { game_after }
 import ./rules/shot
 
 with test_tabs

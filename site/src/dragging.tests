@@ -1,15 +1,13 @@
 import test_tabs { BrowserTab, becomes_true, css, wait }
-import ./helpers { bowl, game_after, open_alley, open_saved, readings, set_shot }
+import ./helpers { bowl, open_alley, open_saved, readings, set_shot }
+import ./pixels { canvas, pixel_of }
+import ./rules/fixtures { one_pin_a_frame }
 
 with test_tabs
 
-const canvas = "#lane"
-
-// Where a place on the lane shows, in pixels from the canvas's corner.
 fn pixel(tab: BrowserTab, x: F64, y: F64) -> (F64, F64) {
-  box = tab.bounding_box(css(canvas))
-  point = Camera(box.width, box.height, 0.0).see(Vector { x, y })
-  (point.x, point.y)
+  found = pixel_of(tab, Vector { x, y })
+  (found.x, found.y)
 }
 
 fn point(tab: BrowserTab, x: F64, y: F64) {
@@ -73,10 +71,7 @@ test "a second finger doesn't disturb a drag" {
 }
 
 // The player has one ball left.
-fn open_last_ball() -> BrowserTab {
-  clips_the_ten = Shot { board: 1, angle: 0, speed: 12, spin: 0 }
-  open_saved(game_after(:house, 7, List.filled(37, clips_the_ten)), :dot)
-}
+fn open_last_ball() -> BrowserTab { open_saved(one_pin_a_frame(37), :dot) }
 
 test "a finger that's on the lane as a game ends doesn't stop the next game's drags" {
   tab = open_last_ball()

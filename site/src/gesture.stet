@@ -6,7 +6,11 @@ import ./session
 pub type Gesture { pointer: Int, before: Lines, balls_bowled: Size }
 
 pub fn Gesture.new(event: PointerEvent) -> Gesture {
-  Gesture { pointer: event.id, before: aiming.player_lines, balls_bowled: session.game.deliveries.size }
+  Gesture {
+    pointer: event.id,
+    before: aiming.player_lines,
+    balls_bowled: session.game.deliveries.size,
+  }
 }
 
 // A gesture belongs to one pointer, and to the ball that it began on.

@@ -1,8 +1,8 @@
 import json
 import test_tabs { BrowserTab, becomes_true, css, open_blank_tab, open_tab, role }
 import ./memory { Memory }
+import ./rules/fixtures { game_after, into_right_gutter }
 import ./rules/game { Game }
-import ./rules/pattern { Pattern }
 import ./rules/rival { Rival }
 import ./rules/saved { SavedGame }
 import ./rules/shot { Shot }
@@ -16,34 +16,29 @@ pub fn open_alley() -> BrowserTab {
 
 pub const storage_key = "the-lane-is-changing"
 
-// Any shots beyond the end of the game are left out.
-pub fn game_after(pattern: Pattern, seed: u32, shots: [Shot]) -> Game {
-  var game = Game(pattern, seed)
-  for shot in shots {
-    if game.turn() is not none { _ = game.bowl(shot) }
-  }
-
-  game
-}
-
 pub fn open_saved(
   game: Game,
   rival: Rival,
   best_score: Int? = none,
   browser: Str = "tab",
+  has_touch_screen: Bool = false,
 ) -> BrowserTab {
-  open_stored(json.encode(Memory { game: SavedGame.of(game, rival), best_score }), browser: browser)
+  text = json.encode(Memory { game: SavedGame.of(game, rival), best_score })
+  open_stored(text, browser: browser, has_touch_screen: has_touch_screen)
 }
 
-pub fn open_stored(text: Str, browser: Str = "tab") -> BrowserTab {
+pub fn open_stored(text: Str, browser: Str = "tab", has_touch_screen: Bool = false) -> BrowserTab {
   tab = open_blank_tab(browser: browser)
+  if has_touch_screen { tab.add_touch_screen() }
   tab.store(:local, storage_key, text)
   tab.visit("/")
   tab.set_frame_rate(4)
   tab
 }
 
-const finished_save: Str = embed "finished_save.json"
+// A whole game, as the page saves it today. A change to the physics or the format that stops it
+// coming back would also end the game that any player has saved.
+pub const finished_save: Str = embed "finished_save.json"
 
 // The kept game, which Vera wins 234 to 149 on Short, cut to its first balls. It has 33 in all.
 pub fn kept_game(balls: Size) -> Game {
@@ -54,14 +49,7 @@ pub fn kept_game(balls: Size) -> Game {
 pub fn open_kept(balls: Size) -> BrowserTab { open_saved(kept_game(balls), :vera) }
 
 pub fn open_kept_on_touch_screen(balls: Size, width: Int, height: Int) -> BrowserTab {
-  tab = open_blank_tab()
-  tab.add_touch_screen()
-  tab.store(:local, storage_key, json.encode(Memory {
-    game: SavedGame.of(kept_game(balls), :vera),
-  }))
-
-  tab.visit("/")
-  tab.set_frame_rate(4)
+  tab = open_saved(kept_game(balls), :vera, has_touch_screen: true)
   tab.resize(width, height)
   tab
 }
@@ -80,6 +68,10 @@ pub fn set_shot(tab: BrowserTab, board: Int, angle: Int, speed: Int, spin: Int) 
   }
 }
 
+pub fn set_line(tab: BrowserTab, line: Shot) {
+  set_shot(tab, line.board, line.angle, line.speed, line.spin)
+}
+
 pub fn readings(tab: BrowserTab) -> List<Text> { tab.texts(css(".slider b")) }
 
 pub fn shown_traffic(tab: BrowserTab) -> Text { tab.texts(css(".traffic")).join("") }
@@ -94,7 +86,7 @@ pub fn bowl(tab: BrowserTab) {
 }
 
 pub fn bowl_gutter_ball(tab: BrowserTab) {
-  set_shot(tab, 1, 400, 22, 0)
+  set_line(tab, into_right_gutter)
   bowl(tab)
 }
 

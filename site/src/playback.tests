@@ -1,3 +1,4 @@
+import ./rules/fixtures { into_right_gutter }
 import ./rules/game { Game }
 import ./rules/pattern { Pattern }
 import ./rules/shot { Shot }
@@ -27,7 +28,7 @@ test "a ball rumbles down the lane, and only the pins that it hits clatter" {
   expect on_the_way.rumble > 0.0 and on_the_way.clatter == 0.0
   expect strike.noises(strike.arrival(), strike.end()) == Noises { rumble: 0.0, clatter: 1.0 }
 
-  miss = first_ball(Shot { board: 1, angle: 400, speed: 22, spin: 0 })
+  miss = first_ball(into_right_gutter)
   expect miss.noises(0, miss.end()).clatter == 0.0
 }
 

@@ -1,15 +1,12 @@
 import test_tabs { BrowserTab, becomes_true, css, wait }
 import ./helpers {
-  game_after, kept_game, marks, open_alley, open_kept, open_saved, open_stored, readings,
-  running_totals, set_shot, says_game_was_lost, storage_key, stored_game,
+  finished_save, kept_game, marks, open_alley, open_saved, open_stored, readings, running_totals,
+  says_game_was_lost, set_line, set_shot, storage_key, stored_game,
 }
+import ./rules/fixtures { game_after, one_pin_a_frame }
 import ./rules/saved { SavedGame }
 
 with test_tabs
-
-const clips_the_ten = Shot { board: 1, angle: 0, speed: 12, spin: 0 }
-
-fn one_pin_a_frame(balls: Size) -> Game { game_after(:house, 7, List.filled(balls, clips_the_ten)) }
 
 test "a reload keeps the scores, the pins and the strike line" {
   tab = open_alley()
@@ -67,10 +64,6 @@ test "an older page's save gives a new game, and keeps the best score and the so
     and tab.is_visible("Your best: 164")
     and tab.is_visible("Unmute")
 }
-
-// A whole game, as the page saves it today. A change to the physics or the format that stops it
-// coming back would also end the game that any player has saved.
-const finished_save: Str = embed "finished_save.json"
 
 test "a game that was saved on an earlier visit comes back, with both cards as they were" {
   tab = open_stored(finished_save)
@@ -181,7 +174,7 @@ test "the page bowls just the balls that the rules do, on the same oil, across r
   tab = open_saved(expected, :dot)
   for ball in 0..6 {
     shot = Shot { board: 14 + ball, angle: 120, speed: 18, spin: -300 }
-    set_shot(tab, shot.board, shot.angle, shot.speed, shot.spin)
+    set_line(tab, shot)
     helpers.bowl(tab)
     _ = expected.bowl(shot)
     while expected.turn() == Bowler.rival { _ = expected.bowl(Rival.dot.next_shot(expected)) }

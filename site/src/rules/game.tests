@@ -1,12 +1,11 @@
+import ./fixtures { down_ten, into_right_gutter }
 import ./trials
-
-const gutter_ball = Shot { board: 1, angle: 400, speed: 22, spin: 0 }
 
 fn bowlers(game: Game) -> List<Bowler> { game.deliveries.map(it => it.bowler) }
 
 test "two misses end a frame, and forty end the game" {
   var game = Game(:house, 1)
-  for _ in 0..40 { _ = game.bowl(gutter_ball) }
+  for _ in 0..40 { _ = game.bowl(into_right_gutter) }
   expect bowlers(game)[..6] == [:you, :you, :rival, :rival, :you, :you]
   expect game.turn() is none and game.rack().is_empty()
   expect game.side(:you).card.total() == 0
@@ -17,15 +16,20 @@ test "the second ball faces the pins that the first left, and the rival gets a n
   _ = game.bowl(Shot { board: 2, angle: 0, speed: 15, spin: 0 })
   expect game.side(:you).card.balls == [1]
   expect game.rack().map(it => it.number) == [1, 2, 3, 4, 5, 6, 7, 8, 9]
-  _ = game.bowl(gutter_ball)
+  _ = game.bowl(into_right_gutter)
   expect game.turn() == Bowler.rival and game.rack().size == 10
 }
 
 test "the rival's ball moves the oil just as the player's does" {
-  down_ten = Shot { board: 10, angle: 0, speed: 18, spin: 0 }
   var by_you = Game(:house, 1), by_rival = Game(:house, 1)
-  for shot in [down_ten, gutter_ball, gutter_ball, gutter_ball] { _ = by_you.bowl(shot) }
-  for shot in [gutter_ball, gutter_ball, down_ten, gutter_ball] { _ = by_rival.bowl(shot) }
+  for shot in [down_ten, into_right_gutter, into_right_gutter, into_right_gutter] {
+    _ = by_you.bowl(shot)
+  }
+
+  for shot in [into_right_gutter, into_right_gutter, down_ten, into_right_gutter] {
+    _ = by_rival.bowl(shot)
+  }
+
   expect by_rival.oil == by_you.oil
   expect by_rival.oil.at(20, 10) < Pattern.house.fresh().at(20, 10) and by_rival.oil.at(50, 10) > 0
 }
@@ -34,7 +38,7 @@ test "each pattern's opening line strikes on fresh oil, and slowly stops working
   pattern = each(Pattern.house, Pattern.short, Pattern.long)
   var game = Game(pattern, 1)
   trials.play_out(edit game, (now, bowler) => {
-    if bowler == :you and now.rack().size == 10 { pattern.opening_line } else { gutter_ball }
+    if bowler == :you and now.rack().size == 10 { pattern.opening_line } else { into_right_gutter }
   })
 
   entries = game.deliveries
@@ -65,7 +69,7 @@ test "in any game the turns go frame by frame, and the cards add up to the pins"
 
 test "the pinsetter places the pins afresh for each ball, and for each game" {
   var game = Game(:house, 1)
-  for _ in 0..4 { _ = game.bowl(gutter_ball) }
+  for _ in 0..4 { _ = game.bowl(into_right_gutter) }
   racks = game.deliveries.map(it => it.rack) + [Game(:house, 2).rack()]
   for at, rack in racks { expect not racks[..at].has(rack) }
 }

@@ -10,7 +10,12 @@ pub type Lines { strike: Shot, spare: Shot, pub readonly has_no_fresh_line: Bool
 // The lines with which a game is taken up, whether it's new, reloaded or from another tab.
 pub fn Lines.new(game: Game) -> Lines {
   latest = game.latest_strike_ball(:you)
-  strike = if latest is some(number) { game.deliveries[number].shot } else { game.pattern.opening_line }
+  strike = if latest is some(number) {
+    game.deliveries[number].shot
+  } else {
+    game.pattern.opening_line
+  }
+
   Lines { strike, spare: shot.straight_ball, has_no_fresh_line: false }
 }
 

@@ -1,8 +1,9 @@
 import test_tabs { BrowserTab, becomes_true, css, role, wait }
 import /site/src/helpers {
-  bowl, bowl_gutter_ball, game_after, kept_game, marks, open_alley, open_kept, open_saved, readings,
-  set_shot, shown_traffic, storage_key,
+  bowl, bowl_gutter_ball, kept_game, marks, open_alley, open_kept, open_saved, readings, set_shot,
+  shown_traffic, storage_key,
 }
+import /site/src/rules/fixtures { game_after }
 import /site/src/rules/pattern { Pattern }
 import /site/src/rules/trials
 

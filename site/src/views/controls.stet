@@ -88,7 +88,15 @@ pub view Controls() {
 }
 
 // `range` has the least, the most and the step.
-view Slider(label: Str, reading: Str, range: (Int, Int, Int), amount: Int, edit touches: Touches, on.move: Int, ...input) {
+view Slider(
+  label: Str,
+  reading: Str,
+  range: (Int, Int, Int),
+  amount: Int,
+  edit touches: Touches,
+  on.move: Int,
+  ...input,
+) {
   <div class="slider">
     <span aria-hidden="true">{label}</span>
     <b aria-hidden="true">{reading}</b>

@@ -1,13 +1,12 @@
 import test_tabs { BrowserTab, css, wait }
 import /site/src/draw/oil_map { Plot }
-import /site/src/helpers {
-  bowl, game_after, marks, open_alley, open_kept, open_saved, set_shot, shown_traffic,
-}
+import /site/src/helpers { bowl, marks, open_alley, open_kept, open_saved, set_shot, shown_traffic }
 import /site/src/rules/ball { Run }
+import /site/src/rules/fixtures { game_after }
 import /site/src/rules/game { Game }
+import /site/src/rules/lane
 import /site/src/rules/pattern { Pattern }
 import /site/src/rules/pin
-import /site/src/rules/lane
 import /site/src/rules/vector { Vector }
 
 with test_tabs

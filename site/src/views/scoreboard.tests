@@ -1,8 +1,8 @@
 import test_tabs { becomes_true, css, wait }
 import /site/src/helpers {
-  bowl, bowl_gutter_ball, game_after, marks, open_alley, open_saved, running_totals, set_shot,
+  bowl, bowl_gutter_ball, marks, open_alley, open_saved, running_totals, set_shot,
 }
-import /site/src/rules/shot { Shot }
+import /site/src/rules/fixtures { game_after, into_right_gutter }
 
 with test_tabs
 
@@ -30,8 +30,7 @@ test "the card doesn't give a ball away before its pins have fallen" {
 }
 
 test "a strike in the tenth earns two more balls, and then the rival finishes" {
-  gutter_ball = Shot { board: 1, angle: 400, speed: 22, spin: 0 }
-  tab = open_saved(game_after(:house, 1, List.filled(36, gutter_ball)), :rex)
+  tab = open_saved(game_after(:house, 1, List.filled(36, into_right_gutter)), :rex)
   set_shot(tab, 20, 220, 17, -325)
   bowl(tab)
   expect marks(tab, "you")[9] == "X" and marks(tab, "rival")[9] == ""

@@ -1,24 +1,19 @@
 import random
-import test_tabs { BoundingBox, BrowserTab, TestColor, becomes_true, css, role, wait }
-import /site/src/draw/camera { Camera }
+import test_tabs { BoundingBox, BrowserTab, becomes_true, css, role, wait }
 import /site/src/helpers {
-  are_tracks_on, bowl, game_after, kept_game, open_alley, open_kept, open_kept_on_touch_screen,
-  readings, open_saved, open_stored, set_shot, shown_traffic,
+  are_tracks_on, bowl, kept_game, open_alley, open_kept, open_kept_on_touch_screen, open_saved,
+  open_stored, readings, set_line, set_shot, shown_traffic,
 }
+import /site/src/pixels { LaneView, color_of, has_ink_near, lane_view, numbered_boards, pixel_of }
 import /site/src/rules/aim
 import /site/src/rules/ball { Run, radius }
+import /site/src/rules/fixtures { game_after }
 import /site/src/rules/lane
 import /site/src/rules/pin
 import /site/src/rules/shot { Shot }
 import /site/src/rules/vector { Vector }
 
 with test_tabs
-
-fn color_of(tab: BrowserTab, place: Vector, z: F64 = 0.0) -> TestColor {
-  box = tab.bounding_box(css("#lane"))
-  point = Camera(box.width, box.height, 0.0).see(place, z: z)
-  tab.color_at(css("#lane"), point.x, point.y)
-}
 
 fn shows_pin(tab: BrowserTab, number: pin.Number) -> Bool {
   color_of(tab, pin.spot(number), z: 5.0).g > 150
@@ -183,25 +178,14 @@ test "the dots are dark with pale rims where a whole game's tracks are thickest"
   expect colors.any(it => max(it.r, it.g) < 70) and colors.any(it => min(it.r, it.b) > 220)
 }
 
-// Whether the pale lilac of a board's number is near a pixel. The wood has more red than blue, and
-// the ball's trail more green than red.
-fn has_ink_near(tab: BrowserTab, x: F64, y: F64) -> Bool {
-  List
-    .filled_by(13, step => tab.color_at(css("#lane"), x + F64(step - 6), y))
-    .any(color => color.b > color.r > color.g > 110)
-}
-
 // The boards whose numbers show under the foul line, for a camera that's back there.
 fn numbers_under_foul_line(tab: BrowserTab) -> List<Int> {
-  box = tab.bounding_box(css("#lane"))
-  camera = Camera(box.width, box.height, 0.0)
-  List.filled_by(7, at => 5 * at + 5).filter(board => {
-    foot = camera.see(Vector { x: lane.x_of(F64(board)) })
+  stage = lane_view(tab)
+  numbered_boards.filter(board => {
+    foot = stage.foot_of(board)
     has_ink_near(tab, foot.x, foot.y + 12.0)
   })
 }
-
-const all_numbers: List<Int> = [5, 10, 15, 20, 25, 30, 35]
 
 test "the boards' numbers show under the foul line on a short phone" {
   set_time_limit(120s)
@@ -209,7 +193,7 @@ test "the boards' numbers show under the foul line on a short phone" {
   tab = open_kept(11)
   tab.resize(width, height)
   wait(300ms)
-  expect numbers_under_foul_line(tab) == all_numbers
+  expect numbers_under_foul_line(tab) == numbered_boards
 }
 
 test "the boards' numbers leave as the camera follows a ball, and come back for the next" {
@@ -223,24 +207,16 @@ test "the boards' numbers leave as the camera follows a ball, and come back for 
   expect numbers_under_foul_line(tab) == []
   expect becomes_true(10s, () => tab.is_enabled("Bowl"))
   wait(300ms)
-  expect numbers_under_foul_line(tab) == all_numbers
-}
-
-// A square on the page that reaches this many inches each way from a place that's `z` inches up.
-fn box_around(stage: BoundingBox, place: Vector, z: F64, inches: F64) -> BoundingBox {
-  point = Camera(stage.width, stage.height, 0.0).see(place, z: z)
-  reach = inches * point.scale
-  (x, y) = (stage.x + point.x - reach, stage.y + point.y - reach)
-  BoundingBox { x, y, width: 2.0 * reach, height: 2.0 * reach }
+  expect numbers_under_foul_line(tab) == numbered_boards
 }
 
 // The pins, the ball on any board, and any place that the dots can be, out to the gutters' middles.
-fn aimed_by(stage: BoundingBox) -> List<BoundingBox> {
-  var boxes = pin.all.map(number => box_around(stage, pin.spot(number), 7.5, 7.5))
+fn aimed_by(stage: LaneView) -> List<BoundingBox> {
+  var boxes = pin.all.map(number => stage.box_around(pin.spot(number), 7.5, 7.5))
   for x in -25..=25 {
-    boxes.push(box_around(stage, Vector { x: F64(x) }, radius, radius))
+    boxes.push(stage.box_around(Vector { x: F64(x) }, radius, radius))
     for y in 0..=720 by 10 {
-      boxes.push(box_around(stage, Vector { x: F64(x), y: F64(y) }, 0.0, 1.5))
+      boxes.push(stage.box_around(Vector { x: F64(x), y: F64(y) }, 0.0, 1.5))
     }
   }
 
@@ -258,7 +234,7 @@ test "the coach's button is in view, covers nothing that the player aims by, and
   expect button.width >= 44.0 and button.height >= 44.0 and not tab.overflows_horizontally(target)
   expect stage.x <= button.x and button.x + button.width <= min(stage.x + stage.width, F64(width))
   expect 0.0 <= stage.y <= button.y and button.y + button.height <= F64(height)
-  for box in aimed_by(stage) + tab.bounding_boxes(css(".stage figure, .traffic p")) {
+  for box in aimed_by(lane_view(tab)) + tab.bounding_boxes(css(".stage figure, .traffic p")) {
     expect not button.overlaps(box)
   }
 
@@ -274,17 +250,18 @@ fn is_inside(box: BoundingBox, outer: BoundingBox) -> Bool {
 
 // The lane is wide enough, and what lies on it is whole, and clear of the rest and of the pins.
 fn expect_room_on_lane(tab: BrowserTab) {
-  stage = tab.bounding_box(css("#lane"))
-  expect stage.width >= 220.0
+  stage = lane_view(tab)
+  expect stage.box.width >= 220.0
   expect not tab.overflows_horizontally(css("html, aside, .stage figure, .traffic p, .offer"))
   pins = pin.all.map(number => {
-    head = box_around(stage, pin.spot(number), 12.5, 2.5)
+    head = stage.box_around(pin.spot(number), 12.5, 2.5)
     BoundingBox { ..head, height: 3.0 * head.height }
   })
 
   overlays = tab.bounding_boxes(css(".stage figure, .traffic p, .offer"))
   for at, box in overlays {
-    expect is_inside(box, stage) and not (pins + overlays[..at]).any(other => box.overlaps(other))
+    expect is_inside(box, stage.box)
+      and not (pins + overlays[..at]).any(other => box.overlaps(other))
   }
 
   map = tab.bounding_box(css(".stage figure"))
@@ -293,13 +270,13 @@ fn expect_room_on_lane(tab: BrowserTab) {
 
 // Each number is painted under the foul line, with nothing over it and a gap before the next.
 fn expect_clear_numbers(tab: BrowserTab) {
-  stage = tab.bounding_box(css("#lane"))
-  camera = Camera(stage.width, stage.height, 0.0)
-  (line, pitch) = (camera.see(Vector {}), 5.0 * lane.board_width * camera.see(Vector {}).scale)
-  room = stage.height - line.y
+  stage = lane_view(tab)
+  line = stage.camera.see(Vector {})
+  pitch = 5.0 * lane.board_width * line.scale
+  room = stage.box.height - line.y
   middle = line.y + min(room - 5.0, 14.0)
-  for board in all_numbers {
-    x = camera.see(Vector { x: lane.x_of(F64(board)) }).x
+  for board in numbered_boards {
+    x = stage.foot_of(board).x
     expect has_ink_near(tab, x, middle)
     for rise in -3..=3 {
       expect tab.color_at(css("#lane"), x + pitch / 2.0, middle + F64(rise)).g < 110
@@ -308,8 +285,8 @@ fn expect_clear_numbers(tab: BrowserTab) {
 
   half_row = 3.0 * pitch + min(pitch / 2.0, 9.0)
   row = BoundingBox {
-    x: stage.x + line.x - half_row,
-    y: stage.y + line.y,
+    x: stage.box.x + line.x - half_row,
+    y: stage.box.y + line.y,
     width: 2.0 * half_row,
     height: room,
   }
@@ -395,9 +372,7 @@ fn expect_last_dot_at_figure(tab: BrowserTab) {
   figure = tab.texts(css("figcaption b"))[0].strip_prefix("board ")?.to_float()
     else panic("the dots reach the gutter")
 
-  box = tab.bounding_box(css("#lane"))
-  place = Vector { x: lane.x_of(figure), y: lane.head_pin_y }
-  wanted = Camera(box.width, box.height, 0.0).see(place)
+  wanted = pixel_of(tab, Vector { x: lane.x_of(figure), y: lane.head_pin_y })
   var dark = List<Vector>()
   for across in -3..=3 {
     for down in -3..=3 {
@@ -442,7 +417,7 @@ test "whatever the line, its last dot shows where the pin map says, even at a pi
     // The first ends under the head pin, and the rest from one edge of the lane to the other.
     board = if tried == 0 { 20.0 } else { F64(2 * tried) }
     line = aim.quickly_at(board, style, kept_game(0).oil) else continue
-    set_shot(tab, line.board, line.angle, line.speed, line.spin)
+    set_line(tab, line)
     wait(300ms)
     expect_last_dot_at_figure(tab)
     tried += 1
