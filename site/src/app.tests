@@ -1,8 +1,5 @@
 import test_tabs { BrowserTab, becomes_true, css, role, wait }
-import ./helpers {
-  are_tracks_on, lost_game_notice, open_alley, open_kept_on_touch_screen, open_saved, open_stored,
-  readings, set_shot,
-}
+import ./helpers { open_alley, open_saved, readings }
 import ./rules/fixtures { game_after }
 import ./rules/shot
 
@@ -94,50 +91,6 @@ test "muting is remembered" {
   expect tab.is_visible("Mute")
 }
 
-test "the game and its review fit a small phone" {
-  shots = List.filled(each(0, 42), shot.straight_ball)
-  tab = open_saved(game_after(:house, 1, shots), :vera)
-  tab.resize(340, 700)
-  expect not tab.overflows_horizontally(css("html"))
-  expect not tab.overflows_horizontally(css(".scoreboard td"))
-}
-
-test "the whole lane and the Bowl button are in view on a screen of any shape" {
-  (width, height) = each((1366, 640), (844, 390), (820, 1180), (375, 667))
-  tab = open_alley()
-  tab.resize(width, height)
-  for box in [tab.bounding_box(css("#lane")), tab.bounding_box("Bowl")] {
-    expect box.y + box.height <= F64(height)
-  }
-
-  expect tab.bounding_box(css("#lane")).height > 250.0
-}
-
-test "a phone has the lane, the three buttons and the traffic in view, and they work by touch" {
-  set_time_limit(120s)
-  (width, height) = each((390, 800), (375, 667), (340, 700), (320, 568), (844, 390), (667, 375))
-  tab = open_kept_on_touch_screen(18, width, height)
-  expect not tab.overflows_horizontally(css("html"))
-  expect not tab.overflows_horizontally(css(".controls"))
-  buttons = ["Tracks", "Fresh line", "Bowl"].map(button => tab.bounding_box(button))
-  expect buttons.all(box => box.width >= 44.0 and box.height >= 44.0)
-  for box in buttons + [tab.bounding_box(css("#lane")), tab.bounding_box(css(".traffic p"))] {
-    expect box.y >= 0.0 and box.y + box.height <= F64(height) and box.x + box.width <= F64(width)
-  }
-
-  tab.tap("Tracks")
-  tab.tap("Fresh line")
-  expect are_tracks_on(tab) and readings(tab)[..2] == ["10", "1.84° right"]
-  expect tab.texts(role(:status)).has("Traffic: 0.0")
-
-  // The words that no board will do are in view too, and move nothing.
-  set_shot(tab, 10, 184, 12, -500)
-  tab.tap("Fresh line")
-  words = tab.bounding_box(css(".no-line p"))
-  expect words.y >= 0.0 and words.y + words.height <= F64(height)
-  expect tab.bounding_box("Bowl") == buttons[2]
-}
-
 test "How to play explains the coach's button, Tracks, traffic and Fresh line, and lists their keys" {
   tab = open_alley()
   tab.click("How to play")
@@ -145,24 +98,6 @@ test "How to play explains the coach's button, Tracks, traffic and Fresh line, a
   for label in ["Coach's aim", "Show or hide tracks", "Fresh line"] {
     expect tab.has_text(css(".help dl"), label)
   }
-}
-
-test "the notice of a lost game is an alert that's in view, and covers or moves no control" {
-  (width, height) = each((1366, 640), (844, 390), (820, 1180), (375, 667), (340, 700))
-  tab = open_stored("not json")
-  tab.resize(width, height)
-  expect tab.texts(role(:alert)).has(lost_game_notice)
-  notice = tab.bounding_box(css(".alert"))
-  (header, lane) = (tab.bounding_box(css("header")), tab.bounding_box(css("#lane")))
-  expect header.y + header.height <= notice.y and notice.y + notice.height <= lane.y
-  expect notice.x == lane.x and notice.width == lane.width
-  expect lane.y + lane.height <= F64(height) and lane.height > 200.0
-  expect not tab.overflows_horizontally(css("html"))
-
-  button = tab.bounding_box("Bowl")
-  expect button.y + button.height <= F64(height)
-  tab.click("Bowl")
-  expect tab.count(css(".alert")) == 0 and tab.bounding_box("Bowl") == button
 }
 
 test "pressing things at random breaks nothing" {

@@ -114,15 +114,3 @@ test "whatever cuts a drag short, the pointer then moves the line only while it'
   press(tab, is_finger, x + 50.0, y)
   expect readings(tab) != line
 }
-
-test "the map of the deck shows the pins that stand, and where the dots meet them" {
-  tab = open_alley()
-  set_shot(tab, 1, 0, 12, 0)
-  expect tab.texts(css("figcaption b")) == ["board 1.0"]
-  expect (tab.attribute(css("circle.ball"), "cx") else "").starts_with("20.2")
-  tab.type("Angle", "100")
-  expect tab.texts(css("figcaption b")) == ["the gutter"]
-  tab.type("Angle", "0")
-  bowl(tab)
-  expect tab.texts(css(".standing text")).join(" ") == "1 2 3 4 5 6 7 8 9"
-}

@@ -46,3 +46,12 @@ pub fn has_ink_near(tab: BrowserTab, x: F64, y: F64) -> Bool {
     .filled_by(13, step => tab.color_at(css(canvas), x + F64(step - 6), y))
     .any(color => color.b > color.r > color.g > 110)
 }
+
+// The boards whose numbers show under the foul line, for a camera that's back there.
+pub fn numbers_under_foul_line(tab: BrowserTab) -> List<Int> {
+  stage = lane_view(tab)
+  numbered_boards.filter(board => {
+    foot = stage.foot_of(board)
+    has_ink_near(tab, foot.x, foot.y + 12.0)
+  })
+}
