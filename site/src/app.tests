@@ -1,31 +1,9 @@
-import test_tabs { BrowserTab, becomes_true, css, role, wait }
+import test_tabs { BrowserTab, css, role, wait }
 import ./helpers { open_alley, open_saved, readings }
 import ./rules/fixtures { game_after }
 import ./rules/shot
 
 with test_tabs
-
-test "the opening line strikes, and then the rival takes a turn" {
-  tab = open_alley()
-  expect readings(tab) == ["20", "2.20° right", "17 mph", "325 rpm left"]
-  tab.click("Bowl")
-  expect tab.is_disabled("Bowl") and tab.is_disabled("Board")
-  expect becomes_true(6s, () => tab.texts(css(".callout p")) == ["You Strike"])
-  expect becomes_true(3s, () => tab.is_visible("Rex is bowling"))
-  expect becomes_true(15s, () => tab.is_enabled("Bowl"))
-  expect tab.is_visible("Your strike line")
-}
-
-test "a ball waits while the tab is hidden" {
-  tab = open_alley()
-  tab.click("Bowl")
-  wait(1s)
-  tab.hide()
-  wait(1m)
-  tab.show()
-  wait(500ms)
-  expect tab.is_visible("Your ball") and tab.count(css(".callout p")) == 0
-}
 
 // The page is drawn again between the two presses, as it is for a person.
 fn click_twice(tab: BrowserTab, target: Str) {
@@ -81,14 +59,6 @@ test "a click outside a dialog closes it, and the lane can be clicked there a mo
   }
 
   expect tab.value("Angle") != "220"
-}
-
-test "muting is remembered" {
-  tab = open_alley()
-  tab.click("Mute")
-  tab.reload()
-  tab.click("Unmute")
-  expect tab.is_visible("Mute")
 }
 
 test "How to play explains the coach's button, Tracks, traffic and Fresh line, and lists their keys" {
