@@ -204,6 +204,6 @@ The code for traffic and Fresh line is given only the pattern, a line and the tr
 
 Each .tests file is named for its subject, which is usually the module beside it. The tests share helpers.tests to work the page, pixels.tests to read the lane's canvas, rules/fixtures.tests for shots and short games, and rules/trials.stet to play whole games. A spec function or a slow model stays apart from the code that it checks, however alike they look.
 
-To check a change, run `stet prove --thorough` and then `stet test --thorough --scripts`. After a change to the ball, the pins, the oil or Rex, also run `stet build slow/sweep.stet && tmp/sweep`, which takes over 20 minutes on four cores. After a change to the ball, the patterns or the aim, run `stet build slow/angles.stet && tmp/angles`, which takes a minute.
+To check a change, run `stet prove --thorough` and then `stet test --thorough --scripts`. After a change to the ball, the pins, the oil or Rex, also run `stet build slow/sweep.stet && tmp/sweep`, which takes about 20 minutes on four cores. After a change to the ball, the patterns or the aim, run `stet build slow/angles.stet && tmp/angles`, which takes a minute.
 
 The page uses Stet's look, icons, data table, dialog, tabs and shortcuts. It leaves out the shortcuts' command palette, since thirteen keys need no search. The notice of a lost game is the look's alert and not a toast, which would float over the controls on a phone. "No board reaches the pocket" is written on the lane for the same reason.
